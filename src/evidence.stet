@@ -1,0 +1,43 @@
+// Decides who made a jump of the position, from what was measured around one system call.
+import ./ledger { Owner, ProgramId }
+
+// The kinds of system call that can move a position. Linux doesn't count a splice as reading.
+pub type CallKind = read | send | splice | seek
+
+// Whether the call can wait for another process, as it does to write to a full pipe.
+pub fn CallKind.may_wait(self) -> Bool { self is :send | :splice }
+
+pub data Evidence {
+  kind: CallKind,
+  before: Size,     // the position as the call began
+  after: Size,      // the position as it ended
+  counted: Int?,    // how much the caller's read counter grew, if that could be read
+  returned: Int?,   // the call's result, if it succeeded
+  was_alone: Bool,  // whether no other call was using the position meanwhile
+}
+
+pub fn owner_of_jump(caller: ProgramId, evidence: Evidence) -> Owner {
+  claim result is :uncertain(_) or result == :reader(caller)
+  claim if not evidence.was_alone { result is :uncertain(_) }
+  claim if evidence.was_alone and evidence.kind is :read | :send {
+    (result == :reader(caller)) == (evidence.counted == evidence.after - evidence.before)
+  }
+
+  // A caller that read nothing, or whose seek failed, isn't blamed for a jump.
+  claim if evidence.after > evidence.before
+      and (evidence.counted else 0) == 0
+      and (evidence.returned else 0) == 0 {
+    result is :uncertain(_)
+  }
+
+  if not evidence.was_alone { return :uncertain(:overlap) }
+
+  jump = evidence.after - evidence.before
+  is_confirmed = match evidence.kind {
+    :read | :send => evidence.counted == jump
+    :splice => evidence.returned == jump
+    :seek => evidence.returned == evidence.after
+  }
+
+  if is_confirmed { :reader(caller) } else { :uncertain(:unconfirmed) }
+}
