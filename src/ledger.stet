@@ -1,7 +1,7 @@
 // The account of one file position: who took each byte that it has passed.
 
 // One run of one program. A fork or an exec starts a new one.
-pub type ProgramId = distinct Size
+pub type ProgramId = distinct Int
 
 // Why some bytes can't be assigned to a reader.
 pub table Doubt | explanation: Str {

@@ -1,0 +1,65 @@
+// What happened to one opening of the list, and so to one file position.
+import ./family { Family }
+import ./ledger { Ledger, Owner, ProgramId, Span }
+
+// A program's latest try at reading or seeking.
+data Use { descriptor: Int, last_read_step: Int? }
+
+pub type Opening {
+  pub readonly ledger: Ledger = Ledger.new(),
+  users: Map<ProgramId, Use> = Map(),
+  pub readonly holders: Set<ProgramId> = Set(),  // the commands that inherited it
+  step: Int = 0,                                 // counts reads, to put them in order
+}
+
+// Bytes that `thief` took from under `victim`, through its descriptor with that number.
+pub data Theft { span: Span, thief: ProgramId, victim: ProgramId, descriptor: Int }
+
+pub fn Opening.new() -> Opening { Opening {} }
+
+pub fn Opening.note_holder(edit self, program: ProgramId) {
+  // Holding the list changes nothing that a theft is worked out from.
+  claim identical(self, Opening { ..old self, holders: @holders })
+
+  @holders.add(program)
+}
+
+// Records that `program` is about to read, even if it will find nothing left.
+pub fn Opening.note_read(edit self, program: ProgramId, descriptor: Int) {
+  @step += 1
+  @users[program] = Use { descriptor, last_read_step: @step }
+}
+
+pub fn Opening.note_seek(edit self, program: ProgramId, descriptor: Int) {
+  @users[program] = Use { descriptor, last_read_step: @users.get(program)?.last_read_step }
+}
+
+pub fn Opening.move_to(edit self, position: Size, mover: Owner) {
+  @ledger.move_to(position, mover, @step)
+}
+
+// Whether `program` tried to read after the span was taken, and so would have had its bytes.
+fn Opening.came_back_after(self, program: ProgramId, span: Span) -> Bool {
+  @users.get(program)?.last_read_step is some(step) and step > span.step
+}
+
+// Taking bytes is theft if a program above the taker came back for more. If none did, the input was
+// handed on, as in `{ read header; sort; } < list`.
+fn Opening.theft_of(self, span: Span, family: Family) -> Theft? {
+  :reader(thief) = span.owner else return none
+  victim = try family.ancestors(thief).last_where(above => @came_back_after(above, span))
+  use = @users.get(thief) else panic("a reader is noted before it moves the position")
+  Theft { span, thief, victim, descriptor: use.descriptor }
+}
+
+// In the order of the list.
+pub fn Opening.thefts(self, family: Family) -> List<Theft> {
+  // A thief is the ledger's reader of at least one byte.
+  claim every theft in result {
+    @ledger.spans.has(theft.span)
+      and theft.span.owner == :reader(theft.thief)
+      and theft.span.start < theft.span.end
+  }
+
+  @ledger.spans.filter_map(span => @theft_of(span, family))
+}
