@@ -1,0 +1,201 @@
+// The C side of linux.stet. It needs Linux 5.6 or later.
+#define _GNU_SOURCE
+#include <errno.h>
+#include <fcntl.h>
+#include <linux/audit.h>
+#include <signal.h>
+#include <stdio.h>
+#include <stdlib.h>
+#include <string.h>
+#include <sys/mman.h>
+#include <sys/ptrace.h>
+#include <sys/stat.h>
+#include <sys/syscall.h>
+#include <sys/wait.h>
+#include <unistd.h>
+#include "stet.h"
+
+#if defined(__x86_64__)
+#define NATIVE_ARCH AUDIT_ARCH_X86_64
+#elif defined(__aarch64__)
+#define NATIVE_ARCH AUDIT_ARCH_AARCH64
+#else
+#error "add this processor's AUDIT_ARCH"
+#endif
+
+static StetOutcome fail_in(const char *call) { return stet_fail("%s: %s", call, strerror(errno)); }
+
+// Whether a call failed only because its task or descriptor is gone, or may not be inspected.
+static bool is_out_of_sight(void) {
+  return errno == ESRCH || errno == ENOENT || errno == EBADF || errno == EACCES || errno == EPERM;
+}
+
+// Arguments and paths come from the command line and the file system, so they have no zero byte.
+static char *c_string(Bytes bytes) {
+  char *string = stet_allocate(bytes.size + 1);
+  if (bytes.size > 0) memcpy(string, bytes.data, bytes.size);
+  return string;
+}
+
+static sigset_t child_signal(void) {
+  sigset_t set;
+  sigemptyset(&set);
+  sigaddset(&set, SIGCHLD);
+  return set;
+}
+
+// Runs in the child, once it's traced. It returns only if it fails.
+static void become_script(char **words, const char *folder, const char *input) {
+  sigset_t no_signals;
+  sigemptyset(&no_signals);
+  signal(SIGPIPE, SIG_DFL);
+  sigprocmask(SIG_SETMASK, &no_signals, NULL);
+  if (chdir(folder) < 0 || setenv("PWD", folder, 1) < 0 || dup2(2, 1) < 0) return;
+  if (*input) {
+    int descriptor = open(input, O_RDONLY | O_CLOEXEC);
+    if (descriptor < 0 || dup2(descriptor, 0) < 0) return;
+  }
+  execvp(words[0], words);
+}
+
+// Returns whether the child got as far as its exec. That event is left for linux_wait.
+static bool reaches_exec(pid_t child) {
+  for (;;) {
+    siginfo_t info;
+    if (waitid(P_PID, child, &info, WEXITED | WSTOPPED | WNOWAIT) < 0) {
+      if (errno == EINTR) continue;
+      return false;
+    }
+    if (info.si_code != CLD_TRAPPED) return false;
+    int event = info.si_status >> 8;
+    if (event == PTRACE_EVENT_EXEC) return true;
+    ptrace(PTRACE_CONT, child, 0, (long)(event ? 0 : info.si_status));
+  }
+}
+
+static StetOutcome linux_start(BytesList words, Bytes folder, Bytes input, StetOutcome ok(int64_t result)) {
+  char **arguments = stet_allocate((words.size + 1) * sizeof *arguments);
+  for (size_t i = 0; i < words.size; i++) arguments[i] = c_string(words.data[i]);
+  char *folder_path = c_string(folder), *input_path = c_string(input);
+
+  // linux_wait sleeps until SIGCHLD is pending.
+  sigset_t blocked = child_signal();
+  signal(SIGCHLD, SIG_DFL);
+  sigprocmask(SIG_BLOCK, &blocked, NULL);
+
+  int gate[2];
+  int *child_error = mmap(NULL, sizeof(int), PROT_READ | PROT_WRITE, MAP_SHARED | MAP_ANONYMOUS, -1, 0);
+  if (child_error == MAP_FAILED) return fail_in("mmap");
+  if (pipe2(gate, O_CLOEXEC) < 0) return fail_in("pipe");
+  pid_t child = fork();
+  if (child < 0) return fail_in("fork");
+  if (child == 0) {
+    char go;
+    close(gate[1]);
+    if (read(gate[0], &go, 1) == 1) become_script(arguments, folder_path, input_path);
+    *child_error = errno;
+    _exit(127);
+  }
+
+  long options = PTRACE_O_TRACESYSGOOD | PTRACE_O_TRACEFORK | PTRACE_O_TRACEVFORK |
+                 PTRACE_O_TRACECLONE | PTRACE_O_TRACEEXEC | PTRACE_O_EXITKILL;
+  bool is_traced = ptrace(PTRACE_SEIZE, child, 0, options) == 0 && write(gate[1], "", 1) == 1;
+  int error = errno;
+  close(gate[0]);
+  close(gate[1]);
+  bool has_started = is_traced && reaches_exec(child);
+  if (is_traced) error = *child_error ? *child_error : EINTR;
+  munmap(child_error, sizeof(int));
+  if (has_started) return ok(child);
+
+  waitpid(child, NULL, 0);
+  return stet_fail("can't %s %s: %s", is_traced ? "run" : "trace", arguments[0], strerror(error));
+}
+
+static Stop entering(CallKind kind, uint64_t descriptor) {
+  return (Stop){.kind = Stop_entering, .entering = {kind, (int)descriptor}};
+}
+
+// A call that's given an offset of its own leaves the descriptor's position alone.
+static Stop decode_entry(uint64_t number, const uint64_t *arguments) {
+  switch (number) {
+    case SYS_read:
+    case SYS_readv: return entering(CallKind_read, arguments[0]);
+    case SYS_lseek: return entering(CallKind_seek, arguments[0]);
+    case SYS_preadv2: if ((int64_t)arguments[3] == -1) return entering(CallKind_read, arguments[0]); break;
+    case SYS_copy_file_range: if (!arguments[1]) return entering(CallKind_read, arguments[0]); break;
+    case SYS_sendfile: if (!arguments[2]) return entering(CallKind_send, arguments[1]); break;
+    case SYS_splice: if (!arguments[1]) return entering(CallKind_splice, arguments[0]); break;
+  }
+  return (Stop){.kind = Stop_other};
+}
+
+static Stop decode_system_call(pid_t task) {
+  struct __ptrace_syscall_info info;
+  if (ptrace(PTRACE_GET_SYSCALL_INFO, task, sizeof info, &info) > 0 && info.arch == NATIVE_ARCH) {
+    if (info.op == PTRACE_SYSCALL_INFO_ENTRY) return decode_entry(info.entry.nr, info.entry.args);
+    if (info.op == PTRACE_SYSCALL_INFO_EXIT)
+      return (Stop){.kind = Stop_leaving, .leaving = {!info.exit.is_error, info.exit.rval}};
+  }
+  return (Stop){.kind = Stop_other};
+}
+
+static Stop decode_stop(pid_t task, int status) {
+  if (WIFEXITED(status))
+    return (Stop){.kind = Stop_ended, .ended = {.kind = Ending_exited, .exited = WEXITSTATUS(status)}};
+  if (WIFSIGNALED(status))
+    return (Stop){.kind = Stop_ended, .ended = {.kind = Ending_killed, .killed = WTERMSIG(status)}};
+
+  int number = WSTOPSIG(status), event = status >> 16;
+  if (number == (SIGTRAP | 0x80)) return decode_system_call(task);
+  if (event == 0) return (Stop){.kind = Stop_signaled, .signaled = number};
+  if (event == PTRACE_EVENT_STOP) return (Stop){.kind = number == SIGTRAP ? Stop_other : Stop_suspended};
+
+  unsigned long other_task;
+  if (ptrace(PTRACE_GETEVENTMSG, task, 0, &other_task) < 0 || other_task == 0) return (Stop){.kind = Stop_other};
+  if (event == PTRACE_EVENT_EXEC) return (Stop){.kind = Stop_executed, .executed = other_task};
+  return (Stop){.kind = Stop_forked, .forked = other_task};
+}
+
+// Takes every waiting event, so that a busy task can't keep another from being served.
+static StetOutcome linux_wait(StetOutcome ok(EventListOrNone result)) {
+  sigset_t awaited = child_signal();
+  sigtimedwait(&awaited, NULL, &(struct timespec){.tv_nsec = 50 * 1000 * 1000});
+
+  EventList events = {0};
+  int status;
+  pid_t task;
+  while ((task = waitpid(-1, &status, __WALL | WNOHANG)) > 0)
+    stet_push(&events, (Event){task, decode_stop(task, status)});
+  if (task < 0 && errno != ECHILD) return fail_in("waitpid");
+  return ok((EventListOrNone){task == 0 || events.size > 0, events});
+}
+
+// A task that was killed meanwhile can't be restarted, and linux_wait reports its end.
+static StetOutcome restart(int request, pid_t task, long signal, StetOutcome ok(void)) {
+  return ptrace(request, task, 0, signal) == 0 || errno == ESRCH ? ok() : fail_in("ptrace");
+}
+
+static StetOutcome linux_resume(int64_t task, int64_t signal, StetOutcome ok(void)) {
+  return restart(PTRACE_SYSCALL, task, signal, ok);
+}
+
+static StetOutcome linux_leave_suspended(int64_t task, StetOutcome ok(void)) {
+  return restart(PTRACE_LISTEN, task, 0, ok);
+}
+
+static StetOutcome linux_read_proc(int64_t task, Text name, StetOutcome ok(BytesOrNone result)) {
+  char path[128];
+  snprintf(path, sizeof path, "/proc/%d/task/%d/%s", (int)task, (int)task, name.data);
+  int file = open(path, O_RDONLY | O_CLOEXEC);
+  if (file < 0) return is_out_of_sight() ? ok((BytesOrNone){0}) : fail_in(path);
+
+  Bytes contents = {0};
+  char block[4096];
+  ssize_t size;
+  while ((size = read(file, block, sizeof block)) > 0) stet_append(&contents, block, size);
+  int error = errno;
+  close(file);
+  errno = error;
+  return size == 0 || is_out_of_sight() ? ok((BytesOrNone){size == 0, contents}) : fail_in(path);
+}

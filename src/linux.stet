@@ -1,0 +1,39 @@
+// The system calls that Stet doesn't have. linux.c answers this port, and decides nothing.
+import glue
+import ./evidence { CallKind }
+
+// The kernel's id for a thread. A process has the id of its first one.
+pub type TaskId = Int where it > 0
+
+pub type Ending = exited(Int) | killed(Int)
+
+// Why a task stopped. Unless it has ended, it stays stopped until it's resumed.
+pub type Stop =
+  | entering(CallKind, Int)  // about to use the position of this descriptor
+  | leaving(Int?)            // back from any system call, with its result if it succeeded
+  | forked(TaskId)           // started this process or thread
+  | executed(TaskId)         // now runs another program, and had this id before
+  | signaled(Int)            // about to get this signal
+  | suspended                // stopped by job control
+  | other
+  | ended(Ending)
+
+pub data Event { task: TaskId, stop: Stop }
+
+pub port Linux {
+  // Starts a traced program in `folder`, with `input` as its standard input unless that's empty.
+  // Its standard output goes to our standard error. Its first event is `:executed`.
+  start(words: [List<u8>], folder: [u8], input: [u8]) -> TaskId fails glue.LibraryError
+
+  // Waits up to 50 ms for tasks to stop. Returns none once every task has ended.
+  wait() -> List<Event>? fails glue.LibraryError
+
+  // Lets a task run up to the start or end of a system call, with a signal unless that's 0.
+  resume(task: TaskId, signal: Int) fails glue.LibraryError
+
+  // Leaves a suspended task to be continued by a signal, as if it weren't traced.
+  leave_suspended(task: TaskId) fails glue.LibraryError
+
+  // Reads a file in the task's folder in /proc. Returns none if the task is gone or is private.
+  read_proc(task: TaskId, name: Str) readonly -> List<u8>? fails glue.LibraryError
+}
