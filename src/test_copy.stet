@@ -1,0 +1,95 @@
+// Makes the copy of the working folder that the script runs in. Every path here is a full one.
+import file_details
+import io
+import system
+import unix { FileControl }
+
+// A real file or folder, and its copy.
+data Root { real: Text, copied: Text }
+
+pub type TestCopy {
+  scratch: Text,      // the temporary folder, which may be inside the one that's copied
+  roots: List<Root>,  // the working folder, and then what its links lead to
+  pub readonly left_out: List<Text> = [],
+}
+
+// Copies `original` into `scratch`. The copy keeps the folder's name, which a script may use.
+pub fn make(original: Str, scratch: Str) -> TestCopy {
+  root = Root { real: original, copied: child_of(scratch, "copy{original}") }
+  var test_copy = TestCopy { scratch, roots: [root] }
+  test_copy.copy_folder(root.real, root.copied)
+  test_copy
+}
+
+pub fn TestCopy.folder(self) -> Str { @roots[0].copied }
+
+// Where the file at `path` is in the copy, if it's in a place that was copied.
+pub fn TestCopy.counterpart(self, path: Str) -> Text? {
+  @roots.filter_map(root => below(root.real, path).map(rest => root.copied + rest)).first()
+}
+
+// Returns the rest of `path`, from its slash on, if it's `folder` or is inside it.
+fn below(folder: Str, path: Str) -> Str? {
+  rest = try path.strip_prefix(folder.trim_suffix("/"))
+  if rest.is_empty() or rest.starts_with("/") { rest } else { none }
+}
+
+pub fn child_of(folder: Str, name: Str) -> Text { "{folder.trim_suffix("/")}/{name}" }
+
+// Links may lead anywhere, but the limits keep all that's written inside the temporary folder.
+fn as_path(text: Str) -> Path { system.any_path(text) }
+
+fn TestCopy.copy_folder(edit self, from: Str, to: Str) fails io.Error {
+  io.make_folders(as_path(to), durable: false)
+  for name in io.list_names(as_path(from)) {
+    source = child_of(from, name)
+    if source == @scratch { continue }
+    @copy_entry(source, child_of(to, name)) catch io.Error { reason: :denied | :missing, .. } {
+      @left_out.push(source)
+    }
+  }
+}
+
+fn TestCopy.copy_entry(edit self, from: Str, to: Str) fails io.Error {
+  stat = io.stat_no_follow(as_path(from)) else fail io.error(as_path(from), :missing)
+  match stat.kind {
+    :folder => @copy_folder(from, to)
+    :file => file_details.copy_with_times(as_path(from), as_path(to), durable: false)
+    :link => @copy_link(from, to)
+    :pipe => file_details.make_pipe(as_path(to), 0o600)
+    else => @left_out.push(from)
+  }
+}
+
+// A link mustn't lead back to a real file, so what it leads to is copied too.
+fn TestCopy.copy_link(edit self, from: Str, to: Str) fails io.Error {
+  written = system.decode_file_name(file_details.link_target(as_path(from)))
+  if is_device(written) { return make_link(written, at: to) }
+
+  target = io.real_path(as_path(from)) catch io.Error { reason: :invalid | :not_folder, .. } {
+    return @left_out.push(from)
+  }
+
+  if @counterpart(target) is some(copied) {
+    make_link(copied, at: to)
+  } else if below(target, @roots[0].real) is not none {
+    @left_out.push(from)  // Following a link to a folder above ours could copy the whole disk.
+  } else {
+    @roots.push(Root { real: target, copied: to })
+    @copy_entry(target, to)
+  }
+}
+
+fn is_device(path: Str) -> Bool { path.cut_last('/').0 is "/dev" | "/dev/fd" }
+
+fn make_link(target: Str, at: Str) {
+  (parent, some(name)) = at.cut_last('/') else panic("a full path has a slash")
+  folder = io.Folder.open_to_edit(as_path(parent))
+  outcome = FileControl.any_link_in(
+    system.raw_name_bytes(target),
+    folder.handle,
+    system.raw_name_bytes(name),
+  )
+
+  if outcome is :failed(reason) { fail folder.error(name, reason) }
+}

@@ -1,0 +1,58 @@
+import system { FakeDisk }
+
+with Fs, Disk, FileInfo, FileControl = FakeDisk.new()
+
+fn write(path: Str, text: Str) {
+  io.make_folders(as_path(path.cut_last('/').0))
+  io.save(as_path(path), text)
+}
+
+fn text_at(path: Str) -> Text { io.read_text(as_path(path)) }
+
+test "files are copied at any depth" {
+  write("/shop/list", "one")
+  write("/shop/due/march", "two")
+  made = make("/shop", "/tmp/t")
+  expect made.folder() == "/tmp/t/copy/shop" and made.left_out.is_empty()
+  expect text_at("/tmp/t/copy/shop/list") == "one"
+  expect text_at("/tmp/t/copy/shop/due/march") == "two"
+}
+
+test "only a path in the folder has a counterpart" {
+  write("/shop/list", "one")
+  made = make("/shop", "/tmp/t")
+  expect made.counterpart("/shop/list") == "/tmp/t/copy/shop/list"
+  expect made.counterpart("/shop") == "/tmp/t/copy/shop"
+  expect made.counterpart(each("/shop2/list", "shop/list", "/", "")) is none
+}
+
+test "the copy isn't copied into itself" {
+  write("/tmp/list", "one")
+  made = make("/tmp", "/tmp/t")
+  expect io.list_names(as_path(made.folder())) == ["list"]
+}
+
+test "writing through a link changes no real file" {
+  write("/shop/due/march", "real")
+  write("/share/due/march", "real")
+  make_link("/shop", at: "/share/due/back")
+  make_link(each("due", "/shop/due", "../shop/due", "/share/due", "../share/due"), at: "/shop/link")
+  made = make("/shop", "/tmp/t")
+  expect text_at("{made.folder()}/link/march") == "real"
+  write("{made.folder()}/link/march", "changed")
+  expect text_at("/shop/due/march") == "real" and text_at("/share/due/march") == "real"
+}
+
+test "a link above the folder, in a circle or to nothing outside it is left out" {
+  write("/home/shop/list", "one")
+  make_link(each("..", "/", "link", "/nowhere/file"), at: "/home/shop/link")
+  made = make("/home/shop", "/tmp/t")
+  expect made.left_out == ["/home/shop/link"]
+  expect io.list_names(as_path(made.folder())) == ["list"]
+}
+
+test "a full disk fails the copy" {
+  write("/shop/list", "one")
+  Fs.free_bytes = 0
+  expect make("/shop", "/tmp/t") fails io.Error { reason: :full, .. }
+}

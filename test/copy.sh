@@ -1,0 +1,39 @@
+#!/bin/sh
+# The script works on a copy, and the real files stay as they were.
+set -eu
+. "$(dirname "$0")/helpers.sh"
+
+mkdir due ../share
+echo real | tee due/march ../share/april "$(printf 'caf\351')" > ../share/may
+ln -s "$PWD/due" inside
+ln -s ../share outside
+ln -s /dev/null quiet
+mkfifo pipe
+cat > wreck.sh <<'END'
+#!/bin/sh
+set -e
+cd "$(dirname "$0")"
+test "$(cat inside/march outside/april caf*)" = "$(printf 'real\nreal\nreal')"
+test -p pipe
+test -c quiet
+echo changed | tee list inside/march > outside/april
+rm -r outside/may due caf*
+mkdir -p locked/in
+chmod 500 locked
+END
+chmod +x wreck.sh
+tar cf ../before.tar . -C .. share
+
+for script in ./wreck.sh "$PWD/wreck.sh"; do
+  check "$script" 0 list "$script"
+  says 'exited with 0'
+  tar cf - . -C .. share | cmp - ../before.tar
+  [ -z "$(ls -A "$TMPDIR")" ] || fail "the copy was left behind"
+done
+
+check "PWD names the copy" 0 list printenv PWD
+logs "$TMPDIR/"
+
+ln -s .. up
+check "a link that can't be copied" 0 list true
+logs "left out of the test copy: $PWD/up"
