@@ -1,8 +1,9 @@
 // The C side of linux.stet. It needs Linux 5.6 or later.
-#define _GNU_SOURCE
+#include <dirent.h>
 #include <errno.h>
 #include <fcntl.h>
 #include <linux/audit.h>
+#include <linux/kcmp.h>
 #include <signal.h>
 #include <stdio.h>
 #include <stdlib.h>
@@ -44,6 +45,25 @@ static sigset_t child_signal(void) {
   return set;
 }
 
+static int copy_descriptor(pid_t process, int descriptor) {
+  int handle = syscall(SYS_pidfd_open, process, 0);
+  if (handle < 0) return -1;
+  int copy = syscall(SYS_pidfd_getfd, handle, descriptor, 0);
+  int error = errno;
+  close(handle);
+  errno = error;
+  return copy;
+}
+
+// A container may forbid these calls. Every task would then look private, and we'd see nothing.
+static bool can_inspect_descriptors(void) {
+  int copy = copy_descriptor(getpid(), 2);
+  if (copy < 0) return false;
+  bool is_same = syscall(SYS_kcmp, getpid(), getpid(), KCMP_FILE, 2, copy) == 0;
+  close(copy);
+  return is_same;
+}
+
 // Runs in the child, once it's traced. It returns only if it fails.
 static void become_script(char **words, const char *folder, const char *input) {
   sigset_t no_signals;
@@ -77,6 +97,8 @@ static StetOutcome linux_start(BytesList words, Bytes folder, Bytes input, StetO
   char **arguments = stet_allocate((words.size + 1) * sizeof *arguments);
   for (size_t i = 0; i < words.size; i++) arguments[i] = c_string(words.data[i]);
   char *folder_path = c_string(folder), *input_path = c_string(input);
+
+  if (!can_inspect_descriptors()) return fail_in("this system won't let descriptors be compared");
 
   // linux_wait sleeps until SIGCHLD is pending.
   sigset_t blocked = child_signal();
@@ -198,4 +220,54 @@ static StetOutcome linux_read_proc(int64_t task, Text name, StetOutcome ok(Bytes
   close(file);
   errno = error;
   return size == 0 || is_out_of_sight() ? ok((BytesOrNone){size == 0, contents}) : fail_in(path);
+}
+
+static FileIdOrNone linux_identify(Bytes path) {
+  struct stat file;
+  if (stat(c_string(path), &file) < 0) return (FileIdOrNone){0};
+  return (FileIdOrNone){true, {file.st_dev, file.st_ino}};
+}
+
+static StetOutcome linux_descriptors(int64_t task, StetOutcome ok(IntList result)) {
+  char path[64];
+  snprintf(path, sizeof path, "/proc/%d/fd", (int)task);
+  IntList numbers = {0};
+  DIR *folder = opendir(path);
+  if (!folder) return is_out_of_sight() ? ok(numbers) : fail_in(path);
+  for (struct dirent *entry; (entry = readdir(folder));)
+    if (entry->d_name[0] != '.') stet_push(&numbers, atoi(entry->d_name));
+  closedir(folder);
+  return ok(numbers);
+}
+
+static StetOutcome linux_borrow(int64_t process, int64_t descriptor, StetOutcome ok(BorrowedOrNone result)) {
+  int copy = copy_descriptor(process, descriptor);
+  if (copy < 0) return is_out_of_sight() ? ok((BorrowedOrNone){0}) : fail_in("pidfd_getfd");
+
+  struct stat file;
+  char nothing;
+  bool is_readable = fstat(copy, &file) == 0 && S_ISREG(file.st_mode) && pread(copy, &nothing, 0, 0) == 0;
+  if (!is_readable) close(copy);
+  return ok((BorrowedOrNone){is_readable, {copy}});
+}
+
+static void linux_give_up(Borrowed file) { close(file.descriptor); }
+
+static StetOutcome linux_shares_position(int64_t task, int64_t descriptor, Borrowed file, StetOutcome ok(bool result)) {
+  long order = syscall(SYS_kcmp, task, getpid(), KCMP_FILE, descriptor, file.descriptor);
+  return order >= 0 || is_out_of_sight() ? ok(order == 0) : fail_in("kcmp");
+}
+
+static StetOutcome linux_position(Borrowed file, StetOutcome ok(int64_t result)) {
+  off_t position = lseek(file.descriptor, 0, SEEK_CUR);
+  return position >= 0 ? ok(position) : fail_in("lseek");
+}
+
+static StetOutcome linux_read_from(Borrowed file, int64_t start, StetOutcome ok(Bytes result)) {
+  Bytes contents = {0};
+  char block[16384];
+  ssize_t size;
+  while ((size = pread(file.descriptor, block, sizeof block, start + contents.size)) > 0)
+    stet_append(&contents, block, size);
+  return size == 0 ? ok(contents) : fail_in("reading the list");
 }

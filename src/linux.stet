@@ -20,6 +20,11 @@ pub type Stop =
 
 pub data Event { task: TaskId, stop: Stop }
 
+pub data FileId { device: u64, inode: u64 }
+
+// A descriptor of our own for a file that a task opened. It shares that task's position.
+pub data Borrowed { descriptor: Int }
+
 pub port Linux {
   // Starts a traced program in `folder`, with `input` as its standard input unless that's empty.
   // Its standard output goes to our standard error. Its first event is `:executed`.
@@ -36,4 +41,24 @@ pub port Linux {
 
   // Reads a file in the task's folder in /proc. Returns none if the task is gone or is private.
   read_proc(task: TaskId, name: Str) readonly -> List<u8>? fails glue.LibraryError
+
+  // Follows links. Returns none if no file can be seen there.
+  identify(path: [u8]) readonly -> FileId?
+
+  // Returns no descriptors if the task is gone or is private.
+  descriptors(task: TaskId) readonly -> List<Int> fails glue.LibraryError
+
+  // Returns none if the descriptor can't be seen, or can't be read from.
+  borrow(process: TaskId, descriptor: Int) -> Borrowed? fails glue.LibraryError
+  give_up(file: Borrowed)
+
+  // Asks the kernel whether both descriptors come from one call of open, and so have one position.
+  // Returns false if the task's can't be seen.
+  shares_position(task: TaskId, descriptor: Int, file: Borrowed) readonly -> Bool
+    fails glue.LibraryError
+
+  position(file: Borrowed) readonly -> Int fails glue.LibraryError
+
+  // Reads from `start` to the end of the file, without moving the position.
+  read_from(file: Borrowed, start: Size) readonly -> List<u8> fails glue.LibraryError
 }

@@ -1,6 +1,6 @@
 // Reads what /proc says about a task. Each answer is none if the task is gone or is private.
 import shlex
-import ./linux { Linux, TaskId }
+import ./linux { FileId, Linux, TaskId }
 
 pub data Status { process: TaskId, parent: TaskId?, is_traced: Bool }
 
@@ -23,6 +23,13 @@ pub fn command(task: TaskId) -> Text? {
   file = try Linux.read_proc(task, "cmdline")
   words = (try file.strip_suffix([0])).split(0).map(word => word.utf8_lossy())
   shlex.join(words.map(word => word[..]))
+}
+
+// How many bytes this one thread has read, from any file.
+pub fn bytes_read(task: TaskId) -> Int? { field(try Linux.read_proc(task, "io"), "rchar") }
+
+pub fn file_of(task: TaskId, descriptor: Int) -> FileId? {
+  Linux.identify("/proc/{task}/fd/{descriptor}")
 }
 
 // Finds the number in a line such as "PPid:  12".

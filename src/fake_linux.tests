@@ -1,0 +1,72 @@
+// A kernel with one file in it, the list. Tests act as its tasks.
+import ./linux { Borrowed, Event, FileId, Linux, TaskId }
+
+pub shared type FakeLinux {
+  pub contents: List<u8>,
+  pub positions: List<Int> = [],               // one for each opening
+  pub openings: Map<(Int, Int), Int> = Map(),  // by task and descriptor
+  pub counters: Map<Int, Int> = Map(),
+  pub resumed: List<Int> = [],
+  pub borrowed: Int = 0,
+}
+
+pub fn FakeLinux.new() -> FakeLinux { FakeLinux { contents: "a\nb\nc\nd\ne\nf\n".bytes } }
+
+pub fn FakeLinux.open(edit self, task: Int, descriptor: Int) {
+  @openings[(task, descriptor)] = @positions.size
+  @positions.push(0)
+}
+
+pub fn FakeLinux.inherit(edit self, task: Int, parent: Int) {
+  @openings[(task, 0)] = @opening_of(parent, 0)
+}
+
+pub fn FakeLinux.opening_of(self, task: Int, descriptor: Int) -> Int {
+  @openings.get((task, descriptor)) else panic("the test opened it")
+}
+
+// Returns how many bytes there were.
+pub fn FakeLinux.read_bytes(edit self, task: Int, descriptor: Int, wanted: Int) -> Int {
+  edit position = @positions[@opening_of(task, descriptor)]
+  size = min(wanted, max(@contents.size - position, 0))
+  position += size
+  @counters.get_or_insert(task, 0) += size
+  size
+}
+
+pub FakeLinux is Linux {
+  fn start(self, _words: [List<u8>], _folder: [u8], _input: [u8]) -> TaskId { 1 }
+  fn wait(self) -> List<Event>? { none }
+  fn resume(edit self, task: TaskId, _signal: Int) { @resumed.push(task) }
+  fn leave_suspended(self, _task: TaskId) {}
+
+  fn read_proc(self, task: TaskId, name: Str) -> List<u8>? {
+    match name {
+      "io" => "rchar: {@counters.get(task) else 0}\n".into_bytes()
+      "status" => "Tgid: {task}\nPPid: 1\nTracerPid: 9\n".into_bytes()
+      else => none
+    }
+  }
+
+  fn identify(self, _path: [u8]) -> FileId? { FileId { device: 1, inode: 1 } }
+
+  fn descriptors(self, task: TaskId) -> List<Int> {
+    @openings.keys().filter(key => key.0 == task).map(key => key.1)
+  }
+
+  fn borrow(edit self, process: TaskId, descriptor: Int) -> Borrowed? {
+    @borrowed += 1
+    Borrowed { descriptor: @opening_of(process, descriptor) }
+  }
+
+  fn give_up(edit self, _file: Borrowed) { @borrowed -= 1 }
+
+  fn shares_position(self, task: TaskId, descriptor: Int, file: Borrowed) -> Bool {
+    @openings.get((task, descriptor)) == file.descriptor
+  }
+
+  fn position(self, file: Borrowed) -> Int { @positions[file.descriptor] }
+  fn read_from(self, _file: Borrowed, start: Size) -> List<u8> {
+    @contents.slice(start, @contents.size) else []
+  }
+}

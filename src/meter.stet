@@ -1,0 +1,105 @@
+// Measures one file position before and after each system call that uses it.
+import ./evidence { CallKind, Evidence }
+import ./ledger { Owner, ProgramId }
+import ./linux { Borrowed, Linux, TaskId }
+import ./opening { Opening }
+import ./proc
+
+// A system call that a stopped task is about to make.
+pub data Call { task: TaskId, program: ProgramId, kind: CallKind, descriptor: Int }
+
+data Running { call: Call, position: Size, bytes_read: Int?, is_alone: Bool }
+
+// What happened to an opening, and the bytes that were there to read.
+pub data Account { opening: Opening, contents: List<u8> }
+
+pub type Meter {
+  pub readonly file: Borrowed,
+  opening: Opening = Opening.new(),
+  contents: List<u8> = [],
+  running: List<Running> = [],
+  waiting: Deque<Call> = Deque(),
+}
+
+pub fn Meter.new(file: Borrowed) -> Meter { Meter { file } }
+
+pub fn Meter.note_holder(edit self, program: ProgramId) { @opening.note_holder(program) }
+
+pub fn Meter.is_busy(self) -> Bool { not @running.is_empty() }
+
+// Resumes the caller when it's its turn.
+pub fn Meter.enter(edit self, call: Call) {
+  @waiting.push_back(call)
+  @admit_waiting()
+}
+
+// Records that `task` is back from a system call, or will never be. It may have been any call.
+pub fn Meter.leave(edit self, task: TaskId, returned: Int?) {
+  @waiting.retain(call => call.task != task)
+  index = @running.find_where(running => running.call.task == task) else return
+  @finish(@running.remove(index), returned)
+  @admit_waiting()
+}
+
+pub fn Meter.close(edit self) -> Account {
+  @catch_up()
+  Linux.give_up(@file)
+  Account { opening: replace(edit @opening, Opening.new()), contents: replace(edit @contents, []) }
+}
+
+// Calls take turns, so that each jump has one cause. But nobody is kept behind a call that may be
+// waiting for another process, or the script could deadlock.
+fn Meter.admit_waiting(edit self) {
+  while @running.all(running => running.call.kind.may_wait()) {
+    @start(@waiting.pop_front() else return)
+  }
+}
+
+fn Meter.start(edit self, call: Call) {
+  @catch_up()
+  if call.kind is :seek {
+    @opening.note_seek(call.program, call.descriptor)
+  } else {
+    @opening.note_read(call.program, call.descriptor)
+  }
+
+  for edit other in @running { other.is_alone = false }
+  @running.push(Running {
+    call,
+    position: @opening.ledger.position,
+    bytes_read: proc.bytes_read(call.task),
+    is_alone: not @is_busy(),
+  })
+
+  Linux.resume(call.task, 0)
+}
+
+fn Meter.finish(edit self, running: Running, returned: Int?) {
+  after = @measure()
+  measured = Evidence {
+    kind: running.call.kind,
+    before: running.position,
+    after,
+    counted: growth(running.bytes_read, proc.bytes_read(running.call.task)),
+    returned: returned.map(offset => min(offset, @contents.size)),
+    was_alone: running.is_alone,
+  }
+
+  @opening.move_to(after, evidence.owner_of_jump(running.call.program, measured))
+}
+
+fn growth(before: Int?, after: Int?) -> Int? { (try after) - (try before) }
+
+// Accounts for any jump since the last measurement, which no finished call explains.
+fn Meter.catch_up(edit self) {
+  @opening.move_to(@measure(), Owner.uncertain(if @is_busy() { :overlap } else { :unseen }))
+}
+
+// Returns the position. A seek can take it beyond the end, but passes no bytes there.
+//
+// The bytes are kept as they appear, since a script may empty its list when it's done.
+fn Meter.measure(edit self) -> Size {
+  position = Linux.position(@file)
+  @contents.append(Linux.read_from(@file, @contents.size))
+  min(position, @contents.size)
+}
