@@ -1,0 +1,101 @@
+// Finds each opening of the list among the tasks' descriptors, and gives it a meter of its own.
+import system
+import ./ledger { ProgramId }
+import ./linux { FileId, Linux, TaskId }
+import ./meter { Account, Call, Meter }
+import ./proc
+
+// The full paths of the list in the test copy, and of the real one.
+pub data ListPaths { copied: Text, real: Text }
+
+pub type Watch {
+  copied_path: List<u8>,
+  copied_file: FileId?,  // as it was at first, since the script may rename it
+  real_file: FileId?,
+  meters: List<Meter> = [],
+  accounts: List<Account> = [],
+  pub readonly has_seen_real_list: Bool = false,
+}
+
+pub fn Watch.new(list: ListPaths) -> Watch {
+  copied_path = system.raw_name_bytes(list.copied)
+  Watch {
+    copied_path,
+    copied_file: Linux.identify(copied_path),
+    real_file: Linux.identify(system.raw_name_bytes(list.real)),
+  }
+}
+
+// Resumes the caller, now or when it's its turn. `tasks` has every live task.
+pub fn Watch.enter(edit self, call: Call, tasks: Map<TaskId, ProgramId>) {
+  match find_meter(@meters, call.task, call.descriptor) else @add_meter(call, tasks) {
+    some(index) => @meters[index].enter(call)
+    none => Linux.resume(call.task, 0)
+  }
+}
+
+// Records that `task` is back from a system call, or will never be.
+pub fn Watch.leave(edit self, task: TaskId, returned: Int?) {
+  for edit meter in @meters { meter.leave(task, returned) }
+}
+
+// Records which openings a new program has inherited.
+pub fn Watch.note_exec(edit self, task: TaskId, program: ProgramId) {
+  for index in @held_by(task) { @meters[index].note_holder(program) }
+}
+
+// Gives up each opening that the script has closed. Our descriptor would keep its locks alive.
+pub fn Watch.close_unused(edit self, tasks: Map<TaskId, ProgramId>) {
+  var in_use = Set<Int>()
+  for task, _ in tasks {
+    if in_use.size < @meters.size { in_use.extend(@held_by(task)) }
+  }
+
+  for index in reverse 0..@meters.size {
+    if not in_use.has(index) and not @meters[index].is_busy() {
+      var unused = @meters.remove(index)
+      @accounts.push(unused.close())
+    }
+  }
+}
+
+// Call this once every task has ended.
+pub fn Watch.finish(edit self) -> List<Account> {
+  for edit meter in @meters { @accounts.push(meter.close()) }
+  @meters.clear()
+  replace(edit @accounts, [])
+}
+
+fn Watch.held_by(self, task: TaskId) -> List<Int> {
+  if @meters.is_empty() { return [] }
+  Linux.descriptors(task).filter_map(descriptor => find_meter(@meters, task, descriptor))
+}
+
+// Neither the file nor the position tells two openings apart, so this always asks the kernel.
+fn find_meter(meters: [Meter], task: TaskId, descriptor: Int) -> Int? {
+  claim if succeeds and result is some(index) {
+    0 <= index < meters.size
+      and Linux.shares_position(task, descriptor, meters[index].file) returned true
+  }
+
+  for index, meter in meters {
+    if Linux.shares_position(task, descriptor, meter.file) { return index }
+  }
+
+  none
+}
+
+// Returns none unless the call is about the list.
+fn Watch.add_meter(edit self, call: Call, tasks: Map<TaskId, ProgramId>) -> Int? {
+  file = try proc.file_of(call.task, call.descriptor)
+  is_real = @real_file == file
+
+  // The script may also have saved a new list under the old name.
+  if not (is_real or @copied_file == file or Linux.identify(@copied_path) == file) { return none }
+
+  @close_unused(tasks)
+  borrowed = try Linux.borrow((try proc.status(call.task)).process, call.descriptor)
+  if is_real { @has_seen_real_list = true }
+  @meters.push(Meter.new(borrowed))
+  @meters.size - 1
+}
