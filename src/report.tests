@@ -1,0 +1,56 @@
+import ./opening { Opening }
+
+// The script runs each command in turn. Each read takes its reader to a position, and reader 0 is
+// the script, with -1 for a jump that wasn't seen.
+fn described(contents: [u8], commands: [Str], reads: [(Int, Size)]) -> Text {
+  var family = Family.new(), opening = Opening.new()
+  script = family.add_exec(none, "monthly.sh", "sh monthly.sh")
+  for command in commands {
+    opening.note_holder(family.add_exec(script, command.cut(' ').0, command))
+  }
+
+  for (reader, position) in reads {
+    if reader < 0 {
+      opening.move_to(position, :uncertain(:unseen))
+    } else {
+      opening.note_read(ProgramId(reader), 0)
+      opening.move_to(position, :reader(ProgramId(reader)))
+    }
+  }
+
+  describe(Account { opening, contents }, family).join("\n")
+}
+
+test "a theft, a doubt and a bystander" {
+  reads: List<(Int, Size)> = [(0, 4), (2, 10), (0, 14), (-1, 19)]
+  expect described("one\ntwo\nthree\nfour\nfive\n", ["sleep 1", "ssh office"], reads) == """
+    Likely thief: ssh
+      It took 6 bytes from the loop in monthly.sh.
+      Command: ssh office
+      Started by: monthly.sh
+      Fix: add </dev/null to that command, or </dev/tty if it has to ask you something.
+    Lines probably lost (2 of 5):
+      2  two
+      3  three  (part of it)
+    Lines in doubt (1 of 5):
+      4  four
+    Where the list's 24 bytes went:
+       8  monthly.sh
+       6  ssh
+       5  uncertain: the position moved while nobody was seen reading
+       5  never reached
+      Held the list, but weren't seen to take any: sleep
+    """
+}
+
+test "a thief that ran many times is named once, and each thief is named" {
+  reads: List<(Int, Size)> = [(1, 1), (2, 2), (3, 3), (4, 4), (5, 5), (0, 5)]
+  text = described("aaaaa", ["ask 1", "ask 2", "ask 3", "ask 4", "cat"], reads)
+  expect text.count("Likely thief: ask") == 1 and text.count("Likely thief: cat") == 1
+  expect text.contains("Command: ask 3\n  … and 1 more")
+}
+
+test "a line or a name can't control the terminal" {
+  text = described(concat([[0x1b, 0xff], "[2J\tx\n"]), ["c\rat"], [(1, 8), (0, 8)])
+  expect text.contains("Likely thief: c�at") and text.contains("1  ��[2J x\n")
+}
