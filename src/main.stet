@@ -1,9 +1,12 @@
 // who-ate-the-input LIST SCRIPT [ARGUMENT...]
 import cli
+import file_details
 import io
 import printf
+import ./summary
 import ./test_copy
 import ./tracer { Job, Trace }
+import ./watch { ListPaths }
 
 // Runs SCRIPT in a copy of this folder, and finds the command that swallows the lines of LIST.
 data Options {
@@ -17,14 +20,35 @@ fn warn(message: Str) {
   io.print_error("who-ate-the-input: {printf.replace_control_chars(message)}")
 }
 
+type ListOutside {}
+
+ListOutside is Shown {
+  fn text(self) -> Text {
+    "the list has to be in this folder or below it, so that it's copied"
+  }
+}
+
 fn investigate(options: Options) -> Trace {
+  _ = file_details.open_regular_file(options.list.path())
+  folder = io.real_path(".")
+  real_list = test_copy.full_path(options.list.text())
+  if test_copy.below(folder, real_list) is none { fail ListOutside {} }
+
   io.with_temp_folder(scratch => {
-    copied = test_copy.make(io.real_path("."), io.real_path(scratch))
+    copied = test_copy.make(folder, io.real_path(scratch))
     for path in copied.left_out { warn("left out of the test copy: {path}") }
+
+    list = ListPaths {
+      real: real_list,
+      copied: copied.counterpart(real_list) else fail ListOutside {},
+    }
+
+    // While this is open, no other file can get the list's inode, even if the script removes it.
+    _pinned = test_copy.open(list.copied)
 
     // A script that's named by its full path may find its files from there.
     words = options.command.texts().map(word => copied.counterpart(word) else word)
-    tracer.run(Job { words, folder: copied.folder() })
+    tracer.run(Job { words, folder: copied.folder(), list })
   })
 }
 
@@ -39,10 +63,6 @@ fn main() -> u8 {
     return 2
   }
 
-  Console.print(match trace.ending {
-    :exited(code) => "The script exited with {code}."
-    :killed(signal) => "The script was killed by signal {signal}."
-  })
-
-  0
+  Console.print(summary.write(trace))
+  summary.verdict(trace).exit_code
 }

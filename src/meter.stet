@@ -41,10 +41,10 @@ pub fn Meter.leave(edit self, task: TaskId, returned: Int?) {
   @admit_waiting()
 }
 
-pub fn Meter.close(edit self) -> Account {
+pub fn Meter.close(take self) -> Account {
   @catch_up()
   Linux.give_up(@file)
-  Account { opening: replace(edit @opening, Opening.new()), contents: replace(edit @contents, []) }
+  Account { opening: @opening, contents: @contents }
 }
 
 // Calls take turns, so that each jump has one cause. But nobody is kept behind a call that may be

@@ -20,7 +20,7 @@ fn Meter.complete(edit self, task: TaskId, size: Int) {
 }
 
 // Each span's end and owner.
-fn Meter.owners(edit self) -> List<(Size, Owner)> {
+fn Meter.owners(take self) -> List<(Size, Owner)> {
   @close().opening.ledger.spans.map(span => (span.end, span.owner))
 }
 

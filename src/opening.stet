@@ -38,6 +38,17 @@ pub fn Opening.move_to(edit self, position: Size, mover: Owner) {
   @ledger.move_to(position, mover, @step)
 }
 
+// Whether any program has tried to read, even if it found nothing.
+pub fn Opening.was_read(self) -> Bool { @step > 0 }
+
+pub fn Opening.has_doubt(self) -> Bool { @ledger.spans.any(span => span.owner is :uncertain(_)) }
+
+// Returns the program that had this opening to itself: nobody else used it or inherited it.
+pub fn Opening.sole_user(self) -> ProgramId? {
+  [user] = @users.keys() else return none
+  if @holders.all(holder => holder == user) and not @has_doubt() { user } else { none }
+}
+
 // Whether `program` tried to read after the span was taken, and so would have had its bytes.
 fn Opening.came_back_after(self, program: ProgramId, span: Span) -> Bool {
   @users.get(program)?.last_read_step is some(step) and step > span.step

@@ -32,11 +32,13 @@ pub fn Processes.meet(edit self, task: TaskId, creator: TaskId?) {
 fn Processes.program_of(self, task: TaskId?) -> ProgramId? { @running.get(try task) }
 
 // An exec ends the process's other threads, and its caller takes the id of the first one.
-pub fn Processes.note_exec(edit self, task: TaskId, former_task: TaskId) {
+pub fn Processes.note_exec(edit self, task: TaskId, former_task: TaskId) -> ProgramId {
   parent = @program_of(task)
   @forget(former_task)
   name = proc.name(task) else "process {task}"
-  @running[task] = @family.add_exec(parent, name, proc.command(task) else name)
+  program = @family.add_exec(parent, name, proc.command(task) else name)
+  @running[task] = program
+  program
 }
 
 pub fn Processes.forget(edit self, task: TaskId) { _ = @running.swap_remove(task) }

@@ -1,4 +1,5 @@
-// Words what was found. The result has no control characters but its line endings.
+// Words what happened to one file position. The result has no control characters but its line
+// endings.
 import printf
 import ./family { Family }
 import ./ledger { Owner, ProgramId, Span }
@@ -9,11 +10,7 @@ import ./opening { Theft }
 // A thief may run once for each line, with different arguments every time.
 const commands_shown = 3
 
-pub fn has_theft(account: Account, family: Family) -> Bool {
-  not account.opening.thefts(family).is_empty()
-}
-
-pub fn doubtful_spans(account: Account) -> List<Span> {
+fn doubtful_spans(account: Account) -> List<Span> {
   account.opening.ledger.spans.filter(span => span.owner is :uncertain(_))
 }
 
@@ -37,8 +34,7 @@ fn describe_thief(thefts: [Theft], family: Family) -> Text {
   first = thefts[0]
   bytes = thefts.sum(theft => theft.span.size()).with_noun("byte", "bytes")
   commands = Set.of(thefts.map(theft => family.get(theft.thief).command)).keys()
-  var rows =
-    ["It took {bytes} from the loop in {family.label(first.victim)}."].map(row => Text(row))
+  var rows: List<Text> = ["It took {bytes} from the loop in {family.label(first.victim)}."]
   for command in commands.first_items(commands_shown) { rows.push("Command: {command}") }
   if commands.size > commands_shown { rows.push("… and {commands.size - commands_shown} more") }
 

@@ -1,4 +1,4 @@
-// Makes the copy of the working folder that the script runs in. Every path here is a full one.
+// Makes the copy of the working folder that the script runs in.
 import file_details
 import io
 import system
@@ -13,7 +13,7 @@ pub type TestCopy {
   pub readonly left_out: List<Text> = [],
 }
 
-// Copies `original` into `scratch`. The copy keeps the folder's name, which a script may use.
+// Copies `original` into `scratch`, which are full paths. The copy keeps the folder's name.
 pub fn make(original: Str, scratch: Str) -> TestCopy {
   root = Root { real: original, copied: child_of(scratch, "copy{original}") }
   var test_copy = TestCopy { scratch, roots: [root] }
@@ -29,12 +29,20 @@ pub fn TestCopy.counterpart(self, path: Str) -> Text? {
 }
 
 // Returns the rest of `path`, from its slash on, if it's `folder` or is inside it.
-fn below(folder: Str, path: Str) -> Str? {
+pub fn below(folder: Str, path: Str) -> Str? {
   rest = try path.strip_prefix(folder.trim_suffix("/"))
   if rest.is_empty() or rest.starts_with("/") { rest } else { none }
 }
 
-pub fn child_of(folder: Str, name: Str) -> Text { "{folder.trim_suffix("/")}/{name}" }
+fn child_of(folder: Str, name: Str) -> Text { "{folder.trim_suffix("/")}/{name}" }
+
+// Resolves the links on the way to a file, but not the file itself if it's a link.
+pub fn full_path(path: Str) -> Text {
+  (folder, some(name)) = path.cut_last('/') else return child_of(io.real_path("."), path)
+  child_of(io.real_path(as_path("{folder}/")), name)
+}
+
+pub fn open(path: Str) -> io.File { io.open(as_path(path)) }
 
 // Links may lead anywhere, but the limits keep all that's written inside the temporary folder.
 fn as_path(text: Str) -> Path { system.any_path(text) }

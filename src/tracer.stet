@@ -2,24 +2,41 @@
 import system
 import ./family { Family }
 import ./linux { Ending, Event, Linux, TaskId }
+import ./meter { Account, Call }
 import ./processes { Processes }
+import ./watch { ListPaths, Watch }
 
 // `folder` is a full path.
-pub data Job { words: List<Text>, folder: Text }
+pub data Job { words: List<Text>, folder: Text, list: ListPaths }
 
-pub data Trace { family: Family, ending: Ending }
+pub data Trace {
+  family: Family,
+  accounts: List<Account>,  // one for each opening of the list that was used
+  has_seen_real_list: Bool,
+  ending: Ending,
+}
 
-type Tracer { script: TaskId, processes: Processes = Processes.new(), ending: Ending? = none }
+type Tracer {
+  script: TaskId,
+  watch: Watch,
+  processes: Processes = Processes.new(),
+  ending: Ending? = none,
+}
 
 pub fn run(job: Job) -> Trace {
   words = job.words.map(word => system.raw_name_bytes(word))
-  var tracer = Tracer { script: Linux.start(words, system.raw_name_bytes(job.folder), []) }
+  script = Linux.start(words, system.raw_name_bytes(job.folder), [])
+  var tracer = Tracer { script, watch: Watch.new(job.list) }
   while Linux.wait() is some(events) {
     for event in events { tracer.handle(event) }
   }
 
-  ending = tracer.ending else panic("the script is our child, so its end is reported")
-  Trace { family: tracer.processes.family, ending }
+  Trace {
+    family: tracer.processes.family,
+    accounts: tracer.watch.finish(),
+    has_seen_real_list: tracer.watch.has_seen_real_list,
+    ending: tracer.ending else panic("the script is our child, so its end is reported"),
+  }
 }
 
 fn Tracer.handle(edit self, event: Event) {
@@ -27,18 +44,28 @@ fn Tracer.handle(edit self, event: Event) {
   if event.stop is not :executed(_) | :ended(_) { @processes.meet(task, creator: none) }
 
   match event.stop {
-    :entering(_, _) | :leaving(_) | :other => Linux.resume(task, 0)
+    :entering(kind, descriptor) => {
+      program = @processes.running.get(task) else return  // It was killed before we met it.
+      @watch.enter(Call { task, program, kind, descriptor }, @processes.running)
+    }
+    :leaving(returned) => {
+      @watch.leave(task, returned)
+      Linux.resume(task, 0)
+    }
     :forked(child) => {
       @processes.meet(child, creator: task)
       Linux.resume(task, 0)
     }
     :executed(former_task) => {
-      @processes.note_exec(task, former_task)
+      @watch.leave(task, none)  // The thread that had this id may have been in a call.
+      @watch.note_exec(task, @processes.note_exec(task, former_task))
       Linux.resume(task, 0)
     }
     :signaled(signal) => Linux.resume(task, signal)
     :suspended => Linux.leave_suspended(task)
+    :other => Linux.resume(task, 0)
     :ended(ending) => {
+      @watch.leave(task, none)
       @processes.forget(task)
       if task == @script and @ending is none { @ending = ending }
     }

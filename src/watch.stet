@@ -52,18 +52,22 @@ pub fn Watch.close_unused(edit self, tasks: Map<TaskId, ProgramId>) {
   }
 
   for index in reverse 0..@meters.size {
-    if not in_use.has(index) and not @meters[index].is_busy() {
-      var unused = @meters.remove(index)
-      @accounts.push(unused.close())
-    }
+    if not in_use.has(index) and not @meters[index].is_busy() { @close(index) }
   }
 }
 
 // Call this once every task has ended.
 pub fn Watch.finish(edit self) -> List<Account> {
-  for edit meter in @meters { @accounts.push(meter.close()) }
-  @meters.clear()
+  while not @meters.is_empty() { @close(0) }
   replace(edit @accounts, [])
+}
+
+// A script may look something up in the list for each of its lines, so we don't keep the bytes of
+// an opening that can't have lost any.
+fn Watch.close(edit self, index: Int) {
+  var account = @meters.remove(index).close()
+  if account.opening.sole_user() is not none { account.contents = [] }
+  @accounts.push(account)
 }
 
 fn Watch.held_by(self, task: TaskId) -> List<Int> {

@@ -25,15 +25,15 @@ chmod +x wreck.sh
 tar cf ../before.tar . -C .. share
 
 for script in ./wreck.sh "$PWD/wreck.sh"; do
-  check "$script" 0 list "$script"
+  check "$script" 3 list "$script"
   says 'exited with 0'
   tar cf - . -C .. share | cmp - ../before.tar
   [ -z "$(ls -A "$TMPDIR")" ] || fail "the copy was left behind"
 done
 
-check "PWD names the copy" 0 list printenv PWD
+check "PWD names the copy" 3 list printenv PWD
 logs "$TMPDIR/"
 
 ln -s .. up
-check "a link that can't be copied" 0 list true
+check "a link that can't be copied" 3 list true
 logs "left out of the test copy: $PWD/up"

@@ -1,0 +1,75 @@
+// Gives the verdict on a whole run, and puts its report together.
+import ./report { paragraph }
+import ./tracer { Trace }
+
+pub table Verdict | exit_code: u8 | headline: Str {
+  clear           | 0             | "No thief shared the list's file position."
+  thief           | 1             | "Something ate the input."
+  unread          | 3             | "Can't tell: nothing was seen reading the list."
+  doubtful        | 3             | "Can't tell: some bytes couldn't be assigned to a reader."
+}
+
+pub fn verdict(trace: Trace) -> Verdict {
+  // An all-clear is never given while a byte is uncertain.
+  claim if result is :clear {
+    every account in trace.accounts {
+      every span in account.opening.ledger.spans { span.owner is :reader(_) }
+    }
+  }
+
+  if trace.accounts.any(account => not account.opening.thefts(trace.family).is_empty()) {
+    :thief
+  } else if trace.accounts.any(account => account.opening.has_doubt()) {
+    :doubtful
+  } else if trace.accounts.any(account => account.opening.was_read()) {
+    :clear
+  } else {
+    :unread
+  }
+}
+
+pub fn write(trace: Trace) -> Text {
+  outcome = verdict(trace)
+  var paragraphs: List<Text> = [outcome.headline], loners = Map<Text, Tally>(), shared_count = 0
+  for account in trace.accounts {
+    if account.opening.sole_user() is some(user) {
+      edit tally = loners.get_or_insert(trace.family.label(user), Tally {})
+      tally.openings += 1
+      tally.bytes += account.opening.ledger.passed()
+    } else {
+      shared_count += 1
+      paragraphs.append(report.describe(account, trace.family))
+    }
+  }
+
+  if not loners.is_empty() { paragraphs.push(describe_loners(loners)) }
+  if outcome is :clear and shared_count == 0 { paragraphs.push(pipe_hint) }
+  if trace.has_seen_real_list { paragraphs.push(real_list_warning) }
+  paragraphs.push(match trace.ending {
+    :exited(code) => "The script exited with {code}."
+    :killed(signal) => "The script was killed by signal {signal}."
+  })
+
+  paragraphs.join("\n\n")
+}
+
+data Tally { openings: Int = 0, bytes: Int = 0 }
+
+fn describe_loners(loners: Map<Text, Tally>) -> Text {
+  rows = loners.map((label, tally) => {
+    bytes = tally.bytes.with_noun("byte", "bytes")
+    "{label}: {bytes} in {tally.openings.with_noun("opening", "openings")}"
+  })
+
+  paragraph("Read the list separately, sharing with nobody:", rows)
+}
+
+const pipe_hint = """
+  A pipe has no file position to track. If the loop is fed as in `cat list | while …`,
+  change it to `while …; done < list`, and try again.
+  """
+
+const real_list_warning = """
+  Careful: the script read the real list, and not its copy. It may have reached other
+  real files in the same way.
+  """
