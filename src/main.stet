@@ -1,4 +1,4 @@
-// who-ate-the-input LIST SCRIPT [ARGUMENT...]
+// who-ate-the-input [OPTION...] LIST SCRIPT [ARGUMENT...]
 import cli
 import file_details
 import io
@@ -10,6 +10,7 @@ import ./watch { ListPaths }
 
 // Runs SCRIPT in a copy of this folder, and finds the command that swallows the lines of LIST.
 data Options {
+  stdin: Bool,        // give the script LIST as its standard input, as in `script < list`
   list: cli.File,     // the file that the script loops over
   command: cli.Rest,  // the script, and its arguments
 }
@@ -48,7 +49,7 @@ fn investigate(options: Options) -> Trace {
 
     // A script that's named by its full path may find its files from there.
     words = options.command.texts().map(word => copied.counterpart(word) else word)
-    tracer.run(Job { words, folder: copied.folder(), list })
+    tracer.run(Job { words, folder: copied.folder(), list, is_list_on_stdin: options.stdin })
   })
 }
 

@@ -44,6 +44,7 @@ pub fn write(trace: Trace) -> Text {
 
   if not loners.is_empty() { paragraphs.push(describe_loners(loners)) }
   if outcome is :clear and shared_count == 0 { paragraphs.push(pipe_hint) }
+  if outcome is :unread { paragraphs.push(stdin_hint) }
   if trace.has_seen_real_list { paragraphs.push(real_list_warning) }
   paragraphs.push(match trace.ending {
     :exited(code) => "The script exited with {code}."
@@ -63,6 +64,8 @@ fn describe_loners(loners: Map<Text, Tally>) -> Text {
 
   paragraph("Read the list separately, sharing with nobody:", rows)
 }
+
+const stdin_hint = "If you run the script as in `script < list`, try again with --stdin."
 
 const pipe_hint = """
   A pipe has no file position to track. If the loop is fed as in `cat list | while …`,

@@ -7,7 +7,7 @@ import ./processes { Processes }
 import ./watch { ListPaths, Watch }
 
 // `folder` is a full path.
-pub data Job { words: List<Text>, folder: Text, list: ListPaths }
+pub data Job { words: List<Text>, folder: Text, list: ListPaths, is_list_on_stdin: Bool }
 
 pub data Trace {
   family: Family,
@@ -25,7 +25,8 @@ type Tracer {
 
 pub fn run(job: Job) -> Trace {
   words = job.words.map(word => system.raw_name_bytes(word))
-  script = Linux.start(words, system.raw_name_bytes(job.folder), [])
+  input = system.raw_name_bytes(if job.is_list_on_stdin { job.list.copied } else { "" })
+  script = Linux.start(words, system.raw_name_bytes(job.folder), input)
   var tracer = Tracer { script, watch: Watch.new(job.list) }
   while Linux.wait() is some(events) {
     for event in events { tracer.handle(event) }

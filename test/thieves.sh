@@ -51,6 +51,13 @@ check "a loop in a subshell" 1 list sh -c \
   'exec < list; while read -r line; do echo "saw $line"; cat > /dev/null; done | sort'
 blames cat
 
+printf 'while read -r line; do echo "saw $line"; head -n 1; done\n' > filter.sh
+check "the list on standard input" 1 --stdin list timeout 60 bash filter.sh
+blames head
+says 'from the loop in bash'
+check "no --stdin" 3 list bash filter.sh
+says 'try again with --stdin'
+
 check "another descriptor" 1 list sh -c \
   'while read -r line <&3; do echo "saw $line"; perl -e "open F, q(<&=3); @x = <F>"; done 3< list'
 blames perl
