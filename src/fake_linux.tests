@@ -39,6 +39,7 @@ pub FakeLinux is Linux {
   fn wait(self) -> List<Event>? { none }
   fn resume(edit self, task: TaskId, _signal: Int) { @resumed.push(task) }
   fn leave_suspended(self, _task: TaskId) {}
+  fn kill(self, _task: TaskId) {}
 
   fn read_proc(self, task: TaskId, name: Str) -> List<u8>? {
     match name {

@@ -206,6 +206,8 @@ static StetOutcome linux_leave_suspended(int64_t task, StetOutcome ok(void)) {
   return restart(PTRACE_LISTEN, task, 0, ok);
 }
 
+static void linux_kill(int64_t task) { kill(task, SIGKILL); }
+
 static StetOutcome linux_read_proc(int64_t task, Text name, StetOutcome ok(BytesOrNone result)) {
   char path[128];
   snprintf(path, sizeof path, "/proc/%d/task/%d/%s", (int)task, (int)task, name.data);

@@ -39,6 +39,8 @@ pub port Linux {
   // Leaves a suspended task to be continued by a signal, as if it weren't traced.
   leave_suspended(task: TaskId) fails glue.LibraryError
 
+  kill(task: TaskId)
+
   // Reads a file in the task's folder in /proc. Returns none if the task is gone or is private.
   read_proc(task: TaskId, name: Str) readonly -> List<u8>? fails glue.LibraryError
 

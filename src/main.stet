@@ -3,6 +3,7 @@ import cli
 import file_details
 import io
 import printf
+import sockets { Signals }
 import ./summary
 import ./test_copy
 import ./tracer { Job, Trace }
@@ -10,9 +11,10 @@ import ./watch { ListPaths }
 
 // Runs SCRIPT in a copy of this folder, and finds the command that swallows the lines of LIST.
 data Options {
-  stdin: Bool,        // give the script LIST as its standard input, as in `script < list`
-  list: cli.File,     // the file that the script loops over
-  command: cli.Rest,  // the script, and its arguments
+  timeout: Duration?,  // stop the script after this long, such as 30s
+  stdin: Bool,         // give the script LIST as its standard input, as in `script < list`
+  list: cli.File,      // the file that the script loops over
+  command: cli.Rest,   // the script, and its arguments
 }
 
 Options is cli.Cli { list as "LIST", command as "SCRIPT" }
@@ -47,10 +49,25 @@ fn investigate(options: Options) -> Trace {
     // While this is open, no other file can get the list's inode, even if the script removes it.
     _pinned = test_copy.open(list.copied)
 
-    // A script that's named by its full path may find its files from there.
-    words = options.command.texts().map(word => copied.counterpart(word) else word)
-    tracer.run(Job { words, folder: copied.folder(), list, is_list_on_stdin: options.stdin })
+    words = options.command.texts().map(word => copied.redirect(word))
+    tracer.run(Job {
+      words,
+      folder: copied.folder(),
+      list,
+      is_list_on_stdin: options.stdin,
+      timeout: options.timeout,
+    })
   })
+}
+
+fn run(options: Options) -> u8 {
+  trace = investigate(options) catch e {
+    warn("{e}")
+    return 2
+  }
+
+  Console.print(summary.write(trace))
+  summary.verdict(trace).exit_code
 }
 
 fn main() -> u8 {
@@ -59,11 +76,7 @@ fn main() -> u8 {
     return cli.report(cli.invalid("who-ate-the-input", "name the script to run, after the list"))
   }
 
-  trace = investigate(options) catch e {
-    warn("{e}")
-    return 2
-  }
-
-  Console.print(summary.write(trace))
-  summary.verdict(trace).exit_code
+  (exit_code, received) = sockets.until_signal([:int, :term, :hup], 30s, () => run(options))
+  if received is some(signal) { Signals.exit_with_signal(signal) }
+  exit_code
 }

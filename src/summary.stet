@@ -5,6 +5,7 @@ import ./tracer { Trace }
 pub table Verdict | exit_code: u8 | headline: Str {
   clear           | 0             | "No thief shared the list's file position."
   thief           | 1             | "Something ate the input."
+  stopped         | 3             | "Can't tell: the script was stopped before any theft was certain."
   unread          | 3             | "Can't tell: nothing was seen reading the list."
   doubtful        | 3             | "Can't tell: some bytes couldn't be assigned to a reader."
 }
@@ -19,6 +20,8 @@ pub fn verdict(trace: Trace) -> Verdict {
 
   if trace.accounts.any(account => not account.opening.thefts(trace.family).is_empty()) {
     :thief
+  } else if trace.was_stopped {
+    :stopped
   } else if trace.accounts.any(account => account.opening.has_doubt()) {
     :doubtful
   } else if trace.accounts.any(account => account.opening.was_read()) {
@@ -46,6 +49,10 @@ pub fn write(trace: Trace) -> Text {
   if outcome is :clear and shared_count == 0 { paragraphs.push(pipe_hint) }
   if outcome is :unread { paragraphs.push(stdin_hint) }
   if trace.has_seen_real_list { paragraphs.push(real_list_warning) }
+  if trace.was_stopped {
+    paragraphs.push("The run was cut short, so more lines may be at risk.")
+  }
+
   paragraphs.push(match trace.ending {
     :exited(code) => "The script exited with {code}."
     :killed(signal) => "The script was killed by signal {signal}."

@@ -28,6 +28,19 @@ pub fn TestCopy.counterpart(self, path: Str) -> Text? {
   @roots.filter_map(root => below(root.real, path).map(rest => root.copied + rest)).first()
 }
 
+// Points an argument at the copy if it's the full path of something that was copied, or of a new
+// file there. A script that's named by its full path may find its other files from that.
+pub fn TestCopy.redirect(self, word: Str) -> Text {
+  if not word.starts_with("/") { return word }
+
+  // An argument that can't be resolved may not be a path at all.
+  resolved = io.real_path(as_path(word)) catch _ {
+    full_path(word) catch _ { return word }
+  }
+
+  @counterpart(resolved) else word
+}
+
 // Returns the rest of `path`, from its slash on, if it's `folder` or is inside it.
 pub fn below(folder: Str, path: Str) -> Str? {
   rest = try path.strip_prefix(folder.trim_suffix("/"))

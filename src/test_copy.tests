@@ -26,6 +26,18 @@ test "only a path in the folder has a counterpart" {
   expect made.counterpart(each("/shop2/list", "shop/list", "/", "")) is none
 }
 
+test "an argument is redirected by where it leads, and not by how it's spelled" {
+  write("/shop/list", "one")
+  io.make_folders("/tmp")
+  make_link("/shop", at: "/tmp/alias")
+  made = make("/shop", "/tmp/t")
+  expect made.redirect(each("/shop/list", "/shop/../shop/list", "/tmp/alias/list"))
+    == "/tmp/t/copy/shop/list"
+  expect made.redirect("/shop/new") == "/tmp/t/copy/shop/new"
+  word = each("/shop/../pid", "list", "/^INV/d", "")
+  expect made.redirect(word) == word
+}
+
 test "the copy isn't copied into itself" {
   write("/tmp/list", "one")
   made = make("/tmp", "/tmp/t")

@@ -1,5 +1,7 @@
 // Runs the script, and follows it and all its descendants from one system call to the next.
+import io
 import system
+import tasks
 import ./family { Family }
 import ./linux { Ending, Event, Linux, TaskId }
 import ./meter { Account, Call }
@@ -7,13 +9,23 @@ import ./processes { Processes }
 import ./watch { ListPaths, Watch }
 
 // `folder` is a full path.
-pub data Job { words: List<Text>, folder: Text, list: ListPaths, is_list_on_stdin: Bool }
+pub data Job {
+  words: List<Text>,
+  folder: Text,
+  list: ListPaths,
+  is_list_on_stdin: Bool,
+  timeout: Duration?,
+}
+
+// How often we look up from the script's system calls.
+const tick = 50ms
 
 pub data Trace {
   family: Family,
   accounts: List<Account>,  // one for each opening of the list that was used
   has_seen_real_list: Bool,
   ending: Ending,
+  was_stopped: Bool,  // by a signal to us, or the timeout
 }
 
 type Tracer {
@@ -21,15 +33,26 @@ type Tracer {
   watch: Watch,
   processes: Processes = Processes.new(),
   ending: Ending? = none,
+  is_stopping: Bool = false,
+  has_said_waiting: Bool = false,
 }
 
+// Returns once every descendant has ended. A cancel or the timeout kills them.
 pub fn run(job: Job) -> Trace {
   words = job.words.map(word => system.raw_name_bytes(word))
   input = system.raw_name_bytes(if job.is_list_on_stdin { job.list.copied } else { "" })
   script = Linux.start(words, system.raw_name_bytes(job.folder), input)
   var tracer = Tracer { script, watch: Watch.new(job.list) }
+  started = Clock.monotonic()
+  var last_tick = started
   while Linux.wait() is some(events) {
     for event in events { tracer.handle(event) }
+
+    now = Clock.monotonic()
+    if now - last_tick >= tick {
+      last_tick = now
+      tracer.tend(is_overdue: job.timeout is some(timeout) and now - started >= timeout)
+    }
   }
 
   Trace {
@@ -37,6 +60,28 @@ pub fn run(job: Job) -> Trace {
     accounts: tracer.watch.finish(),
     has_seen_real_list: tracer.watch.has_seen_real_list,
     ending: tracer.ending else panic("the script is our child, so its end is reported"),
+    // Ctrl-C reaches the script too, which may have ended before the next tick.
+    was_stopped: tracer.is_stopping or is_canceled(),
+  }
+}
+
+// A signal only cancels us when other tasks get to run.
+fn is_canceled() -> Bool {
+  _ = tasks.sleep(0s)
+  tasks.is_canceled()
+}
+
+fn Tracer.tend(edit self, is_overdue: Bool) {
+  @watch.close_unused(@processes.running)
+  if is_overdue or is_canceled() { @is_stopping = true }
+
+  if @is_stopping {
+    for task, _ in @processes.running { Linux.kill(task) }
+  } else if @ending is not none and not @processes.running.is_empty() and not @has_said_waiting {
+    @has_said_waiting = true
+    io.print_error(
+      "who-ate-the-input: waiting for the script's background jobs (Ctrl-C stops them)"
+    )
   }
 }
 
