@@ -63,6 +63,15 @@ fn Opening.theft_of(self, span: Span, family: Family) -> Theft? {
   Theft { span, thief, victim, descriptor: use.descriptor }
 }
 
+// The readers that took over from a program above them, which never came back for more.
+pub fn Opening.heirs(self, family: Family) -> List<ProgramId> {
+  @ledger.spans.filter_map(span => {
+    :reader(reader) = span.owner else return none
+    took_over = family.ancestors(reader).any(above => @users.get(above)?.last_read_step is not none)
+    if took_over and @theft_of(span, family) is none { reader } else { none }
+  })
+}
+
 // In the order of the list.
 pub fn Opening.thefts(self, family: Family) -> List<Theft> {
   // A thief is the ledger's reader of at least one byte.

@@ -83,6 +83,11 @@ fn describe_bytes(account: Account, family: Family) -> Text {
     rows.push("{aligned(total - ledger.passed(), total)}  never reached")
   }
 
+  heirs = Set.of(account.opening.heirs(family).map(heir => family.label(heir))).keys()
+  if not heirs.is_empty() {
+    rows.push("Read on after the script's last read, so maybe on purpose: {heirs.join(", ")}")
+  }
+
   holders = Set.of(account.opening.holders.map(holder => family.label(holder)))
   bystanders = holders.keys().filter(label => not shares.has(label))
   if not bystanders.is_empty() {

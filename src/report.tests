@@ -50,6 +50,12 @@ test "a thief that ran many times is named once, and each thief is named" {
   expect text.contains("Command: ask 3\n  … and 1 more")
 }
 
+test "a command that read on after the loop's last read is pointed out, but not blamed" {
+  text = described("a\nb\n", ["sort"], [(0, 2), (1, 4)])
+  expect text.contains("maybe on purpose: sort") and not text.contains("thief")
+  expect not described("a\nb\n", ["sort"], [(1, 4)]).contains("on purpose")
+}
+
 test "a line or a name can't control the terminal" {
   text = described(concat([[0x1b, 0xff], "[2J\tx\n"]), ["c\rat"], [(1, 8), (0, 8)])
   expect text.contains("Likely thief: c�at") and text.contains("1  ��[2J x\n")

@@ -70,6 +70,7 @@ done
 
 check "input that's handed on" 0 list sh -c '{ read -r header; sort; } < list'
 says '24  sort'
+says 'maybe on purpose: sort'
 
 check "a rewind" 3 list sh -c '{ read -r a; perl -e "sysseek STDIN, 0, 0"; read -r b; } < list'
 says 'uncertain: the position was moved back'
