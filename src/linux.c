@@ -1,4 +1,6 @@
 // The C side of linux.stet. It needs Linux 5.6 or later.
+//
+// Only the thread that began a trace may go on with it, so these are all called from main's task.
 #include <dirent.h>
 #include <errno.h>
 #include <fcntl.h>
@@ -13,6 +15,7 @@
 #include <sys/stat.h>
 #include <sys/syscall.h>
 #include <sys/wait.h>
+#include <time.h>
 #include <unistd.h>
 #include "stet.h"
 
@@ -38,11 +41,25 @@ static char *c_string(Bytes bytes) {
   return string;
 }
 
-static sigset_t child_signal(void) {
-  sigset_t set;
-  sigemptyset(&set);
-  sigaddset(&set, SIGCHLD);
-  return set;
+static void mask_alarm(int how) {
+  sigset_t alarm;
+  sigemptyset(&alarm);
+  sigaddset(&alarm, SIGALRM);
+  pthread_sigmask(how, &alarm, NULL);
+}
+
+static void do_nothing(int signal) { (void)signal; }
+
+// waitpid has no time limit, so a timer interrupts it. Waiting for SIGCHLD instead doesn't work,
+// since the runtime's other threads may take that signal first.
+static bool start_alarm(void) {
+  mask_alarm(SIG_BLOCK);
+  sigaction(SIGALRM, &(struct sigaction){.sa_handler = do_nothing}, NULL);
+  struct sigevent event = {.sigev_notify = SIGEV_THREAD_ID, .sigev_signo = SIGALRM, ._sigev_un._tid = gettid()};
+  struct timespec period = {.tv_nsec = 50 * 1000 * 1000};
+  timer_t timer;
+  return timer_create(CLOCK_MONOTONIC, &event, &timer) == 0 &&
+         timer_settime(timer, 0, &(struct itimerspec){period, period}, NULL) == 0;
 }
 
 static int copy_descriptor(pid_t process, int descriptor) {
@@ -99,11 +116,7 @@ static StetOutcome linux_start(BytesList words, Bytes folder, Bytes input, StetO
   char *folder_path = c_string(folder), *input_path = c_string(input);
 
   if (!can_inspect_descriptors()) return fail_in("this system won't let descriptors be compared");
-
-  // linux_wait sleeps until SIGCHLD is pending.
-  sigset_t blocked = child_signal();
-  signal(SIGCHLD, SIG_DFL);
-  sigprocmask(SIG_BLOCK, &blocked, NULL);
+  if (!start_alarm()) return fail_in("timer");
 
   int gate[2];
   int *child_error = mmap(NULL, sizeof(int), PROT_READ | PROT_WRITE, MAP_SHARED | MAP_ANONYMOUS, -1, 0);
@@ -181,16 +194,17 @@ static Stop decode_stop(pid_t task, int status) {
 
 // Takes every waiting event, so that a busy task can't keep another from being served.
 static StetOutcome linux_wait(StetOutcome ok(EventListOrNone result)) {
-  sigset_t awaited = child_signal();
-  sigtimedwait(&awaited, NULL, &(struct timespec){.tv_nsec = 50 * 1000 * 1000});
+  int status;
+  mask_alarm(SIG_UNBLOCK);
+  pid_t task = waitpid(-1, &status, __WALL);
+  mask_alarm(SIG_BLOCK);
+  if (task < 0 && errno == ECHILD) return ok((EventListOrNone){0});
+  if (task < 0 && errno != EINTR) return fail_in("waitpid");
 
   EventList events = {0};
-  int status;
-  pid_t task;
-  while ((task = waitpid(-1, &status, __WALL | WNOHANG)) > 0)
+  for (; task > 0; task = waitpid(-1, &status, __WALL | WNOHANG))
     stet_push(&events, (Event){task, decode_stop(task, status)});
-  if (task < 0 && errno != ECHILD) return fail_in("waitpid");
-  return ok((EventListOrNone){task == 0 || events.size > 0, events});
+  return ok((EventListOrNone){true, events});
 }
 
 // A task that was killed meanwhile can't be restarted, and linux_wait reports its end.

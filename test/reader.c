@@ -1,0 +1,56 @@
+// Uses its standard input in the way that its argument names.
+#define _GNU_SOURCE
+#include <fcntl.h>
+#include <pthread.h>
+#include <string.h>
+#include <sys/mman.h>
+#include <sys/sendfile.h>
+#include <sys/uio.h>
+#include <unistd.h>
+
+static char buffer[4096];
+
+static void *read_input(void *unused) {
+  read(0, buffer, sizeof buffer);
+  return unused;
+}
+
+static void *read_zeros(void *unused) {
+  char zeros[100];
+  for (int file = open("/dev/zero", O_RDONLY);;) read(file, zeros, sizeof zeros);
+  return unused;
+}
+
+static void *become_cat(void *unused) {
+  execlp("cat", "cat", NULL);
+  return unused;
+}
+
+static void in_thread(void *work(void *)) {
+  pthread_t thread;
+  pthread_create(&thread, NULL, work, NULL);
+  pthread_join(thread, NULL);
+}
+
+int main(int count, char **words) {
+  const char *way = words[count - 1];
+  struct iovec vector = {buffer, sizeof buffer};
+  int ends[2];
+  pipe(ends);
+
+  // Another thread keeps the process's read counter moving.
+  pthread_t noise;
+  pthread_create(&noise, NULL, read_zeros, NULL);
+
+  if (!strcmp(way, "readv")) readv(0, &vector, 1);
+  if (!strcmp(way, "preadv2")) preadv2(0, &vector, 1, -1, 0);
+  if (!strcmp(way, "sendfile")) sendfile(ends[1], 0, NULL, sizeof buffer);
+  if (!strcmp(way, "splice")) splice(0, NULL, ends[1], NULL, sizeof buffer, 0);
+  if (!strcmp(way, "seek")) lseek(0, 1000, SEEK_END);
+  if (!strcmp(way, "thread")) in_thread(read_input);
+  if (!strcmp(way, "exec")) in_thread(become_cat);
+  if (!strcmp(way, "pread")) pread(0, buffer, sizeof buffer, 0);
+  if (!strcmp(way, "mmap")) buffer[0] = *(char *)mmap(NULL, 1, PROT_READ, MAP_SHARED, 0, 0);
+  if (!strcmp(way, "write")) write(0, "INV-X\n", 6);
+  return 0;
+}
