@@ -11,7 +11,9 @@
 #include <stdlib.h>
 #include <string.h>
 #include <sys/mman.h>
+#include <sys/prctl.h>
 #include <sys/ptrace.h>
+#include <sys/socket.h>
 #include <sys/stat.h>
 #include <sys/syscall.h>
 #include <sys/wait.h>
@@ -118,25 +120,29 @@ static StetOutcome linux_start(BytesList words, Bytes folder, Bytes input, StetO
   if (!can_inspect_descriptors()) return fail_in("this system won't let descriptors be compared");
   if (!start_alarm()) return fail_in("timer");
 
+  // The child says when it can be traced, and then waits until it is.
   int gate[2];
+  char byte;
   int *child_error = mmap(NULL, sizeof(int), PROT_READ | PROT_WRITE, MAP_SHARED | MAP_ANONYMOUS, -1, 0);
   if (child_error == MAP_FAILED) return fail_in("mmap");
-  if (pipe2(gate, O_CLOEXEC) < 0) return fail_in("pipe");
+  if (socketpair(AF_UNIX, SOCK_STREAM | SOCK_CLOEXEC, 0, gate) < 0) return fail_in("socketpair");
   pid_t child = fork();
   if (child < 0) return fail_in("fork");
   if (child == 0) {
-    char go;
     close(gate[1]);
-    if (read(gate[0], &go, 1) == 1) become_script(arguments, folder_path, input_path);
+    // The runtime makes its process private, and only root could trace a copy of that.
+    prctl(PR_SET_DUMPABLE, 1);
+    if (write(gate[0], "", 1) == 1 && read(gate[0], &byte, 1) == 1) become_script(arguments, folder_path, input_path);
     *child_error = errno;
     _exit(127);
   }
 
+  close(gate[0]);
   long options = PTRACE_O_TRACESYSGOOD | PTRACE_O_TRACEFORK | PTRACE_O_TRACEVFORK |
                  PTRACE_O_TRACECLONE | PTRACE_O_TRACEEXEC | PTRACE_O_EXITKILL;
-  bool is_traced = ptrace(PTRACE_SEIZE, child, 0, options) == 0 && write(gate[1], "", 1) == 1;
+  bool is_traced = read(gate[1], &byte, 1) == 1 && ptrace(PTRACE_SEIZE, child, 0, options) == 0 &&
+                   write(gate[1], "", 1) == 1;
   int error = errno;
-  close(gate[0]);
   close(gate[1]);
   bool has_started = is_traced && reaches_exec(child);
   if (is_traced) error = *child_error ? *child_error : EINTR;

@@ -7,6 +7,10 @@ export TMPDIR="$PWD/tmp"
 cd shop
 printf 'INV-%s\n' 1 2 3 4 5 > list
 
+# Root may inspect any process, and the program has to work for people who may not.
+unprivileged=
+if [ "$(id -u)" = 0 ]; then unprivileged='setpriv --bounding-set=-sys_ptrace --inh-caps=-sys_ptrace'; fi
+
 fail() {
   printf '%s: %s\n' "$case" "$1"
   cat "$out" "$err"
@@ -17,7 +21,7 @@ fail() {
 check() {
   case=$1 expected_code=$2 code=0
   shift 2
-  timeout -k 5 100 "$PROGRAM" "$@" > "$out" 2> "$err" < /dev/null || code=$?
+  timeout -k 5 100 $unprivileged "$PROGRAM" "$@" > "$out" 2> "$err" < /dev/null || code=$?
   [ "$code" = "$expected_code" ] || fail "expected exit code $expected_code, but got $code"
 }
 

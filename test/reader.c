@@ -4,6 +4,7 @@
 #include <pthread.h>
 #include <string.h>
 #include <sys/mman.h>
+#include <sys/prctl.h>
 #include <sys/sendfile.h>
 #include <sys/uio.h>
 #include <unistd.h>
@@ -51,6 +52,7 @@ int main(int count, char **words) {
   if (!strcmp(way, "exec")) in_thread(become_cat);
   if (!strcmp(way, "pread")) pread(0, buffer, sizeof buffer, 0);
   if (!strcmp(way, "mmap")) buffer[0] = *(char *)mmap(NULL, 1, PROT_READ, MAP_SHARED, 0, 0);
+  if (!strcmp(way, "private") && prctl(PR_SET_DUMPABLE, 0) == 0) read_input(NULL);
   if (!strcmp(way, "write")) write(0, "INV-X\n", 6);
   return 0;
 }

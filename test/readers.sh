@@ -25,6 +25,12 @@ check "a jump that no read explains" 3 list sh -c "$loop <> list" write
 says 'Lines in doubt (3 of 6)'  # The write after the last line adds one.
 never_says 'Likely thief'
 
+check "a process that can't be inspected" 3 list sh -c "$loop < list" private
+says 'Lines in doubt (4 of 5)'
+says '24  uncertain'
+says 'to take any: reader'
+never_says 'Likely thief'
+
 # Each of these saves what it got, so its share in the report can be checked to the byte.
 seq 5000 > long
 for name in one two three; do cp "$(command -v dd)" "$name"; done
