@@ -10,3 +10,16 @@
 3. Nobody is named as the thief for merely holding the list open.
 4. A line is only called lost if a thief took some of it, and no such line is left out.
 5. A script that keeps to its folder changes none of my real files.
+
+## Other rules
+- Bytes that a reader seeks back over, just after it took them, are given back, as with bash and `head`. Any other bytes that the position moves back over are uncertain.
+- Seeking forward takes bytes, as reading does. Linux's counter leaves out seeks and splices, so those are confirmed by the call's result.
+- A command that reads after the loop's last read isn't a thief, as in `{ read header; sort; } < list`, or when the loop breaks off. The report points it out.
+- A command that skips a header before the loop, as in `{ head -n 1; while read …; } < list`, is named, since the loop never sees that line.
+- A second `read` by the loop's own process isn't a theft, but one in a subshell is.
+- Calls on a shared position are made to take turns, which may change how a race comes out. Nobody waits behind a `splice` or `sendfile`, and what overlaps one is uncertain.
+- What a private or 32-bit process reads is uncertain. Under tracing, `sudo` gains no rights, and the script can't run a debugger of its own.
+- A line is shown as it stood when its opening was first read. The list may be renamed, or saved again under its name, but a copy under another name isn't tracked.
+- The run lasts until the script's background jobs have ended too.
+- The copy is made in `$TMPDIR` or /tmp, and removed afterward. What a link leads to is copied too. Sockets, devices, unreadable files, broken links and links to a folder above are left out, with a warning. Links to /dev are kept.
+- An argument that's the full path of something in the folder is pointed at the copy.

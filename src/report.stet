@@ -51,7 +51,7 @@ fn lineage(program: ProgramId, family: Family) -> Text {
 
 fn advice(descriptor: Int) -> Text {
   if descriptor == 0 {
-    "Fix: add </dev/null to that command, or </dev/tty if it has to ask you something."
+    "Fix: add </dev/null to the command in the loop, or </dev/tty if it asks you something."
   } else {
     "Fix: it read descriptor {descriptor}, so give the loop a descriptor that it doesn't use."
   }

@@ -28,7 +28,7 @@ test "a theft, a doubt and a bystander" {
       It took 6 bytes from the loop in monthly.sh.
       Command: ssh office
       Started by: monthly.sh
-      Fix: add </dev/null to that command, or </dev/tty if it has to ask you something.
+      Fix: add </dev/null to the command in the loop, or </dev/tty if it asks you something.
     Lines probably lost (2 of 5):
       2  two
       3  three  (part of it)
