@@ -28,3 +28,13 @@ check() {
 says() { grep -qF -- "$1" "$out" || fail "expected the report to say '$1'"; }
 logs() { grep -qF -- "$1" "$err" || fail "expected standard error to say '$1'"; }
 never_says() { ! grep -qF -- "$1" "$out" || fail "didn't expect the report to say '$1'"; }
+
+# Compares the whole report with standard input.
+prints() { diff - "$out" || fail "expected another report"; }
+
+# script FILE LINE... writes a script that can be run.
+script() {
+  mkdir -p "$(dirname "$1")"
+  (shift; printf '%s\n' "$@") > "$1"
+  chmod +x "$1"
+}

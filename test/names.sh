@@ -1,0 +1,104 @@
+#!/bin/sh
+# What the report calls scripts and commands.
+set -eu
+. "$(dirname "$0")/helpers.sh"
+
+script monthly.sh '#!/usr/bin/env bash' 'while read -r line; do ./confirm.sh; done < list' 'exit 0'
+script confirm.sh '#!/usr/bin/env bash' 'read -r answer'
+check "scripts that go through env" 1 list sh -c 'chmod +x *.sh; ./monthly.sh'
+prints <<'END'
+Something ate the input.
+
+Likely thief: confirm.sh
+  It took 12 bytes from the loop in monthly.sh.
+  Command: bash ./confirm.sh
+  Started by: sh > monthly.sh
+  Fix: add </dev/null to the command in the loop, or </dev/tty if it asks you something.
+
+Lines probably lost (2 of 5):
+  2  INV-2
+  4  INV-4
+
+Where the list's 30 bytes went:
+  18  monthly.sh
+  12  confirm.sh
+
+The script exited with 0.
+END
+
+script monthly.sh 'while read -r line; do bash jobs/idle.sh; sh jobs/confirm.sh; done < list' 'exit 0'
+script jobs/idle.sh 'exit 0'
+script jobs/confirm.sh '(read -r answer)' 'exit 0'
+check "scripts that are given to a shell" 1 list bash monthly.sh
+prints <<'END'
+Something ate the input.
+
+Likely thief: a subshell of confirm.sh
+  It took 12 bytes from the loop in monthly.sh.
+  Command: sh jobs/confirm.sh
+  Started by: monthly.sh > confirm.sh
+  Fix: add </dev/null to the command in the loop, or </dev/tty if it asks you something.
+
+Lines probably lost (2 of 5):
+  2  INV-2
+  4  INV-4
+
+Where the list's 30 bytes went:
+  18  monthly.sh
+  12  a subshell of confirm.sh
+  Held the list, but weren't seen to take any: idle.sh, confirm.sh
+
+The script exited with 0.
+END
+
+script monthly.sh 'chmod +x *.sh' \
+  'while read -r line; do ./send-invoice-by-post.sh; ./send-invoice-by-mail.sh; done < list' 'exit 0'
+script send-invoice-by-post.sh '#!/bin/sh' 'exit 0'
+script send-invoice-by-mail.sh '#!/bin/sh' 'read -r answer'
+check "long names that begin alike" 1 list sh monthly.sh
+prints <<'END'
+Something ate the input.
+
+Likely thief: send-invoice-by-mail.sh
+  It took 12 bytes from the loop in monthly.sh.
+  Command: /bin/sh ./send-invoice-by-mail.sh
+  Started by: monthly.sh
+  Fix: add </dev/null to the command in the loop, or </dev/tty if it asks you something.
+
+Lines probably lost (2 of 5):
+  2  INV-2
+  4  INV-4
+
+Where the list's 30 bytes went:
+  18  monthly.sh
+  12  send-invoice-by-mail.sh
+  Held the list, but weren't seen to take any: send-invoice-by-post.sh
+
+The script exited with 0.
+END
+
+script monthly.sh 'chmod +x *.sh' 'while read -r line; do ./send.sh; done < list' 'exit 0'
+script send.sh '#!/usr/bin/env bash' 'cat > /dev/null' 'exit 0'
+check "a script that starts the thief" 1 list bash monthly.sh
+prints <<'END'
+Something ate the input.
+
+Likely thief: cat
+  It took 24 bytes from the loop in monthly.sh.
+  Command: cat
+  Started by: monthly.sh > send.sh
+  Fix: add </dev/null to the command in the loop, or </dev/tty if it asks you something.
+
+Lines probably lost (4 of 5):
+  2  INV-2
+  3  INV-3
+  4  INV-4
+  5  INV-5
+
+Where the list's 30 bytes went:
+   6  monthly.sh
+  24  cat
+  Held the list, but weren't seen to take any: send.sh
+
+The script exited with 0.
+END
