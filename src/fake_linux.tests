@@ -49,6 +49,7 @@ pub FakeLinux is Linux {
     }
   }
 
+  fn read_path(self, _task: TaskId, _address: u64) -> List<u8>? { none }
   fn identify(self, _path: [u8]) -> FileId? { FileId { device: 1, inode: 1 } }
 
   fn descriptors(self, task: TaskId) -> List<Int> {

@@ -1,8 +1,8 @@
 // The programs that the script ran, and which started which.
 import ./ledger { ProgramId }
 
-// `name` is the kernel's short name for the process. A fork, such as a subshell, has the name and
-// the command of the program that it's a copy of.
+// `name` is a whole file name, without its folder. A fork, such as a subshell, has the name and the
+// command of the program that it's a copy of.
 pub data Program { name: Text, command: Text, is_fork: Bool, parent: ProgramId? }
 
 pub type Family { programs: List<Program> = [] }

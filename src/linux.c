@@ -4,6 +4,7 @@
 #include <dirent.h>
 #include <errno.h>
 #include <fcntl.h>
+#include <limits.h>
 #include <linux/audit.h>
 #include <linux/kcmp.h>
 #include <signal.h>
@@ -242,6 +243,17 @@ static StetOutcome linux_read_proc(int64_t task, Text name, StetOutcome ok(Bytes
   close(file);
   errno = error;
   return size == 0 || is_out_of_sight() ? ok((BytesOrNone){size == 0, contents}) : fail_in(path);
+}
+
+static BytesOrNone linux_read_path(int64_t task, uint64_t address) {
+  char name[64], path[PATH_MAX];
+  snprintf(name, sizeof name, "/proc/%d/mem", (int)task);
+  int memory = open(name, O_RDONLY | O_CLOEXEC);
+  if (memory < 0) return (BytesOrNone){0};
+  ssize_t size = pread(memory, path, sizeof path, address);
+  close(memory);
+  char *end = size > 0 ? memchr(path, 0, size) : NULL;
+  return end ? (BytesOrNone){true, stet_bytes(path, end - path)} : (BytesOrNone){0};
 }
 
 static FileIdOrNone linux_identify(Bytes path) {

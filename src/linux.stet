@@ -44,6 +44,9 @@ pub port Linux {
   // Reads a file in the task's folder in /proc. Returns none if the task is gone or is private.
   read_proc(task: TaskId, name: Str) readonly -> List<u8>? fails glue.LibraryError
 
+  // Reads a path from the task's memory. Returns none if no path can be seen there.
+  read_path(task: TaskId, address: u64) readonly -> List<u8>?
+
   // Follows links. Returns none if no file can be seen there.
   identify(path: [u8]) readonly -> FileId?
 

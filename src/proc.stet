@@ -1,5 +1,4 @@
 // Reads what /proc says about a task. Each answer is none if the task is gone or is private.
-import shlex
 import ./linux { FileId, Linux, TaskId }
 
 pub data Status { process: TaskId, parent: TaskId?, is_traced: Bool }
@@ -13,16 +12,24 @@ pub fn status(task: TaskId) -> Status? {
   }
 }
 
-pub fn name(task: TaskId) -> Text? {
+pub fn short_name(task: TaskId) -> List<u8>? {
   file = try Linux.read_proc(task, "comm")
-  (file.strip_suffix("\n") else file).utf8_lossy()
+  copy (file.strip_suffix("\n") else file)
 }
 
-// The task's arguments, quoted as for a shell.
-pub fn command(task: TaskId) -> Text? {
+// The task's command and its arguments.
+pub fn words(task: TaskId) -> List<List<u8>>? {
   file = try Linux.read_proc(task, "cmdline")
-  words = (try file.strip_suffix([0])).split(0).map(word => word.utf8_lossy())
-  shlex.join(words.map(word => word[..]))
+  (try file.strip_suffix([0])).split(0).map(word => copy word)
+}
+
+const at_execfn = 31
+
+// The path that was passed to exec. For a script with a #! line, it isn't the interpreter's.
+pub fn executed_path(task: TaskId) -> List<u8>? {
+  pairs = try Linux.read_proc(task, "auxv")
+  pair = try pairs.chunks(16).first_where(pair => pair.le64(0) == at_execfn)
+  Linux.read_path(task, try pair.le64(8))
 }
 
 // How many bytes this one thread has read, from any file.

@@ -1,4 +1,5 @@
 // Keeps track of which program each live task is running.
+import ./command
 import ./family { Family }
 import ./ledger { ProgramId }
 import ./linux { TaskId }
@@ -35,8 +36,8 @@ fn Processes.program_of(self, task: TaskId?) -> ProgramId? { @running.get(try ta
 pub fn Processes.note_exec(edit self, task: TaskId, former_task: TaskId) -> ProgramId {
   parent = @program_of(task)
   @forget(former_task)
-  name = proc.name(task) else "process {task}"
-  program = @family.add_exec(parent, name, proc.command(task) else name)
+  started = command.of(task)
+  program = @family.add_exec(parent, started.name, started.line)
   @running[task] = program
   program
 }

@@ -51,3 +51,9 @@ check "separate readers that race" 0 long sh -c '
   while read -r line; do :; done < long
   wait'
 for name in one two three sh; do says "$name: 23,893 bytes in 1 opening"; done
+
+# A program's name is its file's, whatever its first word is.
+cp reader a-reader-with-a-long-name
+check "another first word" 1 list bash -c \
+  'while read -r line; do (exec -a other ./a-reader-with-a-long-name readv); done < list'
+says 'Likely thief: a-reader-with-a-long-name'
