@@ -10,8 +10,13 @@
 3. Nobody is named as the thief for merely holding the list open.
 4. A line is only called lost if a thief took some of it, and no such line is left out.
 5. A script that keeps to its folder changes none of my real files.
+6. A script that itself read lines from under the loop is never listed among those that only held the list.
 
 ## Other rules
+- One run of a script appears once in "Started by", even if it replaces itself with a shell, as in `exec bash "$0"`.
+- The steps that only launched a script aren't in "Started by", or among those that held the list. They're what its #! line runs until the script's file is first read, such as `env` or a pyenv shim and its helpers. A command that's written out, as in `timeout 60 ./send.sh`, is listed.
+- A script that replaces itself with a command that's given the script's own file, as in `exec perl -x "$0"`, isn't listed among those that held the list.
+- A link is called by its own name, and not its target's.
 - Bytes that a reader seeks back over, just after it took them, are given back, as with bash and `head`. Any other bytes that the position moves back over are uncertain.
 - Seeking forward takes bytes, as reading does. Linux's counter leaves out seeks and splices, so those are confirmed by the call's result.
 - A command that reads after the loop's last read isn't a thief, as in `{ read header; sort; } < list`, or when the loop breaks off. The report points it out.

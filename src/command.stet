@@ -1,10 +1,15 @@
 // Works out what a task runs after an exec.
 import shlex
-import ./linux { TaskId }
+import ./linux { FileId, TaskId }
 import ./proc
 
-// `line` has its arguments, quoted as for a shell.
-pub data Command { name: Text, line: Text }
+pub type Command {
+  pub readonly name: Text,  // the script's, if it runs one
+  pub readonly script: FileId?,
+  pub readonly is_direct: Bool,  // whether it's a script that was run through its #! line
+  task: TaskId,
+  words: List<List<u8>>,
+}
 
 // The kernel names a process after this many bytes of its file's name.
 const short_name_size = 15
@@ -19,12 +24,45 @@ pub fn of(task: TaskId) -> Command {
   path = candidates.first_where(word => file_name(word).first_items(short_name_size) == short_name)
     else short_name
 
-  Command { name: file_name(path).utf8_lossy(), line: quoted(words) }
+  file = proc.file_at(task, path)
+  is_direct = file is not none and file != proc.executable(task)
+  if not is_direct and is_shell(path) and words.get(1) is some(first) and is_file_operand(first) {
+    return Command {
+      name: name_of(first),
+      script: proc.file_at(task, first),
+      is_direct,
+      task,
+      words,
+    }
+  }
+
+  Command {
+    name: name_of(path),
+    script: if is_direct { file } else { none },
+    is_direct,
+    task,
+    words,
+  }
 }
 
-fn quoted(words: [List<u8>]) -> Text {
-  texts = words.map(word => word.utf8_lossy())
+// Its words, quoted as for a shell.
+pub fn Command.line(self) -> Text {
+  texts = @words.map(word => word.utf8_lossy())
   shlex.join(texts.map(text => text[..]))
 }
+
+// Whether one of its words is a path to `file`.
+pub fn Command.is_given(self, file: FileId) -> Bool {
+  @words.any(word => proc.file_at(@task, word) == file)
+}
+
+fn is_shell(path: [u8]) -> Bool { name_of(path) is "sh" | "dash" | "bash" }
+
+// A shell's options begin with - or +.
+fn is_file_operand(word: [u8]) -> Bool {
+  not (word.starts_with("-") or word.starts_with("+") or file_name(word).is_empty())
+}
+
+fn name_of(path: [u8]) -> Text { file_name(path).utf8_lossy() }
 
 fn file_name(path: [u8]) -> [u8] { path.cut_last('/').1 else path }

@@ -1,11 +1,17 @@
 // The programs that the script ran, and which started which.
 import ./ledger { ProgramId }
 
-// `name` is a whole file name, without its folder. A fork, such as a subshell, has the name and the
-// command of the program that it's a copy of.
-pub data Program { name: Text, command: Text, is_fork: Bool, parent: ProgramId? }
+// `name` is a whole file name, without its folder. A fork, such as a subshell, has the name, the
+// command and the run of the program that it's a copy of.
+//
+// One run of a script can take several programs, as when env starts its interpreter. They all have
+// the script's name, and `run` is the first of them.
+pub data Program { name: Text, command: Text, is_fork: Bool, parent: ProgramId?, run: ProgramId }
 
-pub type Family { programs: List<Program> = [] }
+pub type Family {
+  programs: List<Program> = [],
+  pub readonly launchers: Set<ProgramId> = Set(),  // those that only helped to launch a script
+}
 
 pub fn Family.new() -> Family { Family {} }
 
@@ -13,7 +19,12 @@ pub fn Family.get(self, id: ProgramId) -> read Program { @programs[Int(id)] }
 
 // Records that `parent` was replaced by another program, or with none, that the script started.
 pub fn Family.add_exec(edit self, parent: ProgramId?, name: Str, command: Str) -> ProgramId {
-  @add(Program { name, command, is_fork: false, parent })
+  @add(Program { name, command, is_fork: false, parent, run: ProgramId(@programs.size) })
+}
+
+// Records that `parent` was replaced by the next program in the same run of its script.
+pub fn Family.add_step(edit self, parent: ProgramId, command: Str) -> ProgramId {
+  @add(Program { ..@get(parent), command, is_fork: false, parent })
 }
 
 pub fn Family.add_fork(edit self, parent: ProgramId) -> ProgramId {
@@ -26,6 +37,19 @@ fn Family.add(edit self, take program: Program) -> ProgramId {
   id
 }
 
+pub fn Family.note_launcher(edit self, id: ProgramId) { @launchers.add(id) }
+
+// Records that `interpreter` has begun the script, so all else that `first_step` led to was only
+// launching it.
+pub fn Family.note_launched(edit self, first_step: ProgramId, interpreter: ProgramId) {
+  for index in Int(first_step)..@programs.size {
+    id = ProgramId(index)
+    if id != interpreter and (id == first_step or @ancestors(id).has(first_step)) {
+      @launchers.add(id)
+    }
+  }
+}
+
 // The programs that led to this one, nearest first.
 pub fn Family.ancestors(self, id: ProgramId) -> List<ProgramId> {
   var found = List<ProgramId>(), next = @get(id).parent
@@ -35,6 +59,14 @@ pub fn Family.ancestors(self, id: ProgramId) -> List<ProgramId> {
   }
 
   found
+}
+
+// The runs that led to this program, earliest first. A subshell is started by its own script.
+pub fn Family.starters(self, id: ProgramId) -> List<ProgramId> {
+  program = @get(id)
+  @ancestors(id).reversed().filter(above => {
+    @get(above).run == above and (program.is_fork or above != program.run)
+  })
 }
 
 // What a report calls the program.

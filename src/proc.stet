@@ -39,6 +39,15 @@ pub fn file_of(task: TaskId, descriptor: Int) -> FileId? {
   Linux.identify("/proc/{task}/fd/{descriptor}")
 }
 
+// The file that the task would find at `path`.
+pub fn file_at(task: TaskId, path: [u8]) -> FileId? {
+  start = if path.starts_with("/") { "root" } else { "cwd" }
+  Linux.identify(concat(["/proc/{task}/{start}/", path]))
+}
+
+// The file that has the task's machine code. For a script, that's its interpreter.
+pub fn executable(task: TaskId) -> FileId? { Linux.identify("/proc/{task}/exe") }
+
 // Finds the number in a line such as "PPid:  12".
 fn field(file: [u8], key: Str) -> Int? {
   for line in file.split('\n') {

@@ -2,12 +2,17 @@
 import ./command
 import ./family { Family }
 import ./ledger { ProgramId }
-import ./linux { TaskId }
+import ./linux { FileId, TaskId }
 import ./proc
+
+// A #! line may lead through env and other wrappers. That launch lasts until one of its steps reads
+// the script's file, and meanwhile `launch` is its first step.
+data Script { file: FileId, launch: ProgramId? }
 
 pub type Processes {
   pub readonly family: Family = Family.new(),
   pub readonly running: Map<TaskId, ProgramId> = Map(),  // The threads of a process share one.
+  scripts: Map<ProgramId, Script> = Map(),
 }
 
 const first_program = ProgramId(0)
@@ -26,7 +31,11 @@ pub fn Processes.meet(edit self, task: TaskId, creator: TaskId?) {
   } else {
     // If its parent was killed as it forked, all we know is that it descends from the script.
     parent = @program_of(creator else status.parent) else first_program
-    @running[task] = @family.add_fork(parent)
+    fork = @family.add_fork(parent)
+    @running[task] = fork
+    if @scripts.get(parent) is some(script) and script.launch is not none {
+      @scripts[fork] = script
+    }
   }
 }
 
@@ -36,10 +45,47 @@ fn Processes.program_of(self, task: TaskId?) -> ProgramId? { @running.get(try ta
 pub fn Processes.note_exec(edit self, task: TaskId, former_task: TaskId) -> ProgramId {
   parent = @program_of(task)
   @forget(former_task)
-  started = command.of(task)
-  program = @family.add_exec(parent, started.name, started.line)
+  program = @add_program(parent, command.of(task))
   @running[task] = program
   program
+}
+
+fn Processes.add_program(edit self, parent: ProgramId?, started: command.Command) -> ProgramId {
+  // A program that hands its script to another command leaves the running of it to that one.
+  if parent is some(previous)
+      and @scripts.get(previous) is some(script)
+      and started.is_given(script.file) {
+    @family.note_launcher(previous)
+    if script.launch is not none {
+      step = @family.add_step(previous, started.line())
+      @scripts[step] = script
+      return step
+    }
+
+    if started.script == script.file {
+      return @note_script(@family.add_step(previous, started.line()), started)
+    }
+  }
+
+  @note_script(@family.add_exec(parent, started.name, started.line()), started)
+}
+
+fn Processes.note_script(edit self, program: ProgramId, started: command.Command) -> ProgramId {
+  if started.script is some(file) {
+    @scripts[program] = Script { file, launch: if started.is_direct { program } else { none } }
+  }
+
+  program
+}
+
+// Records that `task` is about to read from a descriptor, which may end a launch.
+pub fn Processes.note_read(edit self, task: TaskId, descriptor: Int) {
+  program = @program_of(task) else return
+  edit script = @scripts.get(program) else return
+  if script.launch is some(first_step) and proc.file_of(task, descriptor) == script.file {
+    @family.note_launched(first_step, interpreter: program)
+    script.launch = none
+  }
 }
 
 pub fn Processes.forget(edit self, task: TaskId) { _ = @running.swap_remove(task) }

@@ -43,10 +43,8 @@ fn describe_thief(thefts: [Theft], family: Family) -> Text {
   paragraph("Likely thief: {family.label(first.thief)}", rows)
 }
 
-// Leaves out the forks, since every command begins as one.
 fn lineage(program: ProgramId, family: Family) -> Text {
-  above = family.ancestors(program).reversed().filter(id => not family.get(id).is_fork)
-  above.map(id => family.label(id)).join(" > ")
+  family.starters(program).map(id => family.label(id)).join(" > ")
 }
 
 fn advice(descriptor: Int) -> Text {
@@ -88,8 +86,9 @@ fn describe_bytes(account: Account, family: Family) -> Text {
     rows.push("Read on after the script's last read, so maybe on purpose: {heirs.join(", ")}")
   }
 
-  holders = Set.of(account.opening.holders.map(holder => family.label(holder)))
-  bystanders = holders.keys().filter(label => not shares.has(label))
+  holders = account.opening.holders.keys().filter(holder => not family.launchers.has(holder))
+  labels = Set.of(holders.map(holder => family.label(holder))).keys()
+  bystanders = labels.filter(label => not shares.has(label))
   if not bystanders.is_empty() {
     rows.push("Held the list, but weren't seen to take any: {bystanders.join(", ")}")
   }

@@ -92,6 +92,7 @@ fn Tracer.handle(edit self, event: Event) {
   match event.stop {
     :entering(kind, descriptor) => {
       program = @processes.running.get(task) else return  // It was killed before we met it.
+      @processes.note_read(task, descriptor)
       @watch.enter(Call { task, program, kind, descriptor }, @processes.running)
     }
     :leaving(returned) => {

@@ -102,3 +102,43 @@ Where the list's 30 bytes went:
 
 The script exited with 0.
 END
+
+# steals COMMAND runs a loop in monthly.sh with that body.
+steals() {
+  script monthly.sh "while read -r line; do $1; done < list" 'exit 0'
+  check "$1" 1 list sh monthly.sh
+}
+
+has_row() { grep -qxF -- "$1" "$out" || fail "expected the row '$1'"; }
+
+for command in 'bash -x confirm.sh' 'bash +x confirm.sh' "bash -c '. ./confirm.sh' confirm.sh"; do
+  steals "$command"
+  has_row 'Likely thief: bash'
+done
+
+script confirm.pl 'sysread STDIN, $answer, 6'
+steals 'perl confirm.pl'
+has_row 'Likely thief: perl'
+
+steals 'timeout 60 ./confirm.sh'
+has_row '  Started by: monthly.sh > timeout'
+
+script tools/sh '#!/bin/sh' 'read -r answer'
+steals 'tools/sh confirm.sh'
+has_row 'Likely thief: sh'
+
+script nested.sh '#!/usr/bin/env bash' '[ $# = 2 ] && exec cat' '"$0" "$@" again' 'exit 0'
+steals ./nested.sh
+has_row '  Started by: monthly.sh > nested.sh > nested.sh > nested.sh'
+
+script log.sh '#!/usr/bin/env bash' 'cat "$0" - > /dev/null' 'exit 0'
+steals ./log.sh
+has_row 'Likely thief: cat'
+
+script picky.sh '#!/bin/sh' '[ -n "$BASH_VERSION" ] || exec bash $1 "$0"' 'read -r answer'
+steals ./picky.sh
+has_row 'Likely thief: picky.sh'
+has_row '  Started by: monthly.sh'
+steals './picky.sh -x'
+has_row 'Likely thief: bash'
+never_says Held

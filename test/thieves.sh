@@ -54,7 +54,7 @@ blames cat
 printf 'while read -r line; do echo "saw $line"; head -n 1; done\n' > filter.sh
 check "the list on standard input" 1 --stdin list timeout 60 bash filter.sh
 blames head
-says 'from the loop in bash'
+says 'from the loop in filter.sh'
 check "no --stdin" 3 list bash filter.sh
 says 'try again with --stdin'
 
