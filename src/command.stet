@@ -45,6 +45,18 @@ pub fn of(task: TaskId) -> Command {
   }
 }
 
+// If the kernel refuses a file, bash runs it as a script, with no further exec. Other programs pass
+// it to sh or give up, so this returns none for them.
+pub fn after_refusal(task: TaskId) -> Command? {
+  words = try proc.words(task)
+  is_bash =
+    name_of(try words.first()) == "bash" or proc.executable(task) == proc.file_at(task, "/bin/bash")
+  if not is_bash { return none }
+
+  path = try proc.path_in_call(task)
+  Command { name: name_of(path), script: proc.file_at(task, path), is_direct: false, task, words }
+}
+
 // Its words, quoted as for a shell.
 pub fn Command.line(self) -> Text {
   texts = @words.map(word => word.utf8_lossy())

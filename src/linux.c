@@ -176,6 +176,7 @@ static Stop decode_system_call(pid_t task) {
   struct __ptrace_syscall_info info;
   if (ptrace(PTRACE_GET_SYSCALL_INFO, task, sizeof info, &info) > 0 && info.arch == NATIVE_ARCH) {
     if (info.op == PTRACE_SYSCALL_INFO_ENTRY) return decode_entry(info.entry.nr, info.entry.args);
+    if (info.op == PTRACE_SYSCALL_INFO_EXIT && info.exit.rval == -ENOEXEC) return (Stop){.kind = Stop_refused};
     if (info.op == PTRACE_SYSCALL_INFO_EXIT)
       return (Stop){.kind = Stop_leaving, .leaving = {!info.exit.is_error, info.exit.rval}};
   }

@@ -13,6 +13,7 @@ pub type Stop =
   | leaving(Int?)            // back from any system call, with its result if it succeeded
   | forked(TaskId)           // started this process or thread
   | executed(TaskId)         // now runs another program, and had this id before
+  | refused                  // back from an exec of a file that has no #! line or machine code
   | signaled(Int)            // about to get this signal
   | suspended                // stopped by job control
   | other

@@ -32,6 +32,13 @@ pub fn executed_path(task: TaskId) -> List<u8>? {
   Linux.read_path(task, try pair.le64(8))
 }
 
+// The first argument of the system call that the task is stopped in, which is exec's path.
+pub fn path_in_call(task: TaskId) -> List<u8>? {
+  file = try Linux.read_proc(task, "syscall")
+  digits = try (try file.words().get(1)).strip_prefix("0x")
+  Linux.read_path(task, try u64.of(try digits.parse_digits(16)))
+}
+
 // How many bytes this one thread has read, from any file.
 pub fn bytes_read(task: TaskId) -> Int? { field(try Linux.read_proc(task, "io"), "rchar") }
 

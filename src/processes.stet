@@ -1,5 +1,5 @@
 // Keeps track of which program each live task is running.
-import ./command
+import ./command { Command }
 import ./family { Family }
 import ./ledger { ProgramId }
 import ./linux { FileId, TaskId }
@@ -42,15 +42,20 @@ pub fn Processes.meet(edit self, task: TaskId, creator: TaskId?) {
 fn Processes.program_of(self, task: TaskId?) -> ProgramId? { @running.get(try task) }
 
 // An exec ends the process's other threads, and its caller takes the id of the first one.
-pub fn Processes.note_exec(edit self, task: TaskId, former_task: TaskId) -> ProgramId {
+pub fn Processes.note_exec(
+  edit self,
+  task: TaskId,
+  former_task: TaskId,
+  started: Command,
+) -> ProgramId {
   parent = @program_of(task)
   @forget(former_task)
-  program = @add_program(parent, command.of(task))
+  program = @add_program(parent, started)
   @running[task] = program
   program
 }
 
-fn Processes.add_program(edit self, parent: ProgramId?, started: command.Command) -> ProgramId {
+fn Processes.add_program(edit self, parent: ProgramId?, started: Command) -> ProgramId {
   // A program that hands its script to another command leaves the running of it to that one.
   if parent is some(previous)
       and @scripts.get(previous) is some(script)
@@ -70,7 +75,7 @@ fn Processes.add_program(edit self, parent: ProgramId?, started: command.Command
   @note_script(@family.add_exec(parent, started.name, started.line()), started)
 }
 
-fn Processes.note_script(edit self, program: ProgramId, started: command.Command) -> ProgramId {
+fn Processes.note_script(edit self, program: ProgramId, started: Command) -> ProgramId {
   if started.script is some(file) {
     @scripts[program] = Script { file, launch: if started.is_direct { program } else { none } }
   }

@@ -2,6 +2,7 @@
 import io
 import system
 import tasks
+import ./command
 import ./family { Family }
 import ./linux { Ending, Event, Linux, TaskId }
 import ./meter { Account, Call }
@@ -105,7 +106,15 @@ fn Tracer.handle(edit self, event: Event) {
     }
     :executed(former_task) => {
       @watch.leave(task, none)  // The thread that had this id may have been in a call.
-      @watch.note_exec(task, @processes.note_exec(task, former_task))
+      @watch.note_exec(task, @processes.note_exec(task, former_task, command.of(task)))
+      Linux.resume(task, 0)
+    }
+    :refused => {
+      @watch.leave(task, none)
+      if command.after_refusal(task) is some(script) {
+        @watch.note_exec(task, @processes.note_exec(task, task, script))
+      }
+
       Linux.resume(task, 0)
     }
     :signaled(signal) => Linux.resume(task, signal)

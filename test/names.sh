@@ -142,3 +142,15 @@ has_row '  Started by: monthly.sh'
 steals './picky.sh -x'
 has_row 'Likely thief: bash'
 never_says Held
+
+# With its input redirected, a script that has no #! line shares nothing with the loop.
+for shell in dash bash; do
+  script monthly.sh 'while read -r line; do jobs/idle.sh < /dev/null; done < list'
+  check "no #! line, in $shell" 0 list "$shell" monthly.sh
+  has_row '  monthly.sh: 30 bytes in 1 opening'
+done
+
+ln -s /bin/bash ../sh  # outside the folder, where it stays a link
+script monthly.sh 'while read -r line; do jobs/confirm.sh; done < list'
+check "no #! line, where sh is bash" 1 list "$(dirname "$PWD")/sh" monthly.sh
+has_row 'Likely thief: a subshell of confirm.sh'
