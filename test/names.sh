@@ -103,6 +103,30 @@ Where the list's 30 bytes went:
 The script exited with 0.
 END
 
+check "a loop and a thief with one name" 1 list bash -c \
+  "while read -r line; do bash -c 'read -r answer'; done < list
+exit 0
+"
+prints <<'END'
+Something ate the input.
+
+Likely thief: bash
+  It took 12 bytes from the loop in bash.
+  Command: bash -c 'read -r answer'
+  Started by: bash
+  Fix: add </dev/null to the command in the loop, or </dev/tty if it asks you something.
+
+Lines probably lost (2 of 5):
+  2  INV-2
+  4  INV-4
+
+Where the list's 30 bytes went:
+  18  bash
+  12  bash (stolen)
+
+The script exited with 0.
+END
+
 # steals COMMAND runs a loop in monthly.sh with that body.
 steals() {
   script monthly.sh "while read -r line; do $1; done < list" 'exit 0'
