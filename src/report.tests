@@ -1,3 +1,4 @@
+import ./ledger { Doubt }
 import ./opening { Opening }
 
 // The script runs each command in turn. Each read takes its reader to a position, and reader 0 is
@@ -59,4 +60,49 @@ test "a command that read on after the loop's last read is pointed out, but not 
 test "a line or a name can't control the terminal" {
   text = described(concat([[0x1b, 0xff], "[2J\tx\n"]), ["c\rat"], [(1, 8), (0, 8)])
   expect text.contains("Likely thief: c�at") and text.contains("1  ��[2J x\n")
+}
+
+type Reader = Int where -1 <= it <= 3
+type Length = Int where 0 <= it <= 3
+
+// The script has one name with two of its commands, so a name can have bytes of both kinds.
+test "a row has one name's stolen bytes, or its others, and never both" (
+  turns: List<(Reader, Length)>,
+) {
+  names: List<Text> = ["monthly.sh", "monthly.sh", "monthly.sh", "cat"]
+  var reads = List<(Int, Size)>(), bytes = List<(Text, Bool)>()
+  for index, (reader, length) in turns {
+    // A reader's unbroken stretch is judged by its first byte.
+    var first = index
+    for earlier in reverse 0..index {
+      if turns[earlier].1 == 0 { continue }
+      if turns[earlier].0 != reader { break }
+      first = earlier
+    }
+
+    is_stolen = reader > 0 and turns[first..].any(turn => turn.0 == 0)
+    name = if reader < 0 { "uncertain: {Doubt.unseen.explanation}" } else { names[reader] }
+    bytes.grow_by(length, (name, is_stolen))
+    reads.push((reader, bytes.size))
+  }
+
+  var expected = List<(Int, Text)>()
+  for (name, is_stolen) in Set.of(bytes) {
+    mark = if is_stolen and bytes.has((name, false)) { " (stolen)" } else { "" }
+    expected.push((bytes.count(byte => byte == (name, is_stolen)), name + mark))
+  }
+
+  size = bytes.size + 1
+  rows = byte_rows(described("x".repeat(size), ["monthly.sh 1", "monthly.sh 2", "cat"], reads))
+  expect rows == expected + [(1, "never reached")]
+  expect rows.sum(row => row.0) == size
+}
+
+// The size and the label of each row under "Where the list's bytes went".
+fn byte_rows(text: Str) -> List<(Int, Text)> {
+  table_text = text.cut_text(" went:\n").1 else panic("every report has the table")
+  table_text.lines().filter_map(row => {
+    (size, label) = row.trim().cut_text("  ")
+    (try size.to_int(), copy try label)
+  })
 }
