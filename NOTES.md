@@ -11,6 +11,7 @@
 4. A line is only called lost if a thief took some of it, and no such line is left out.
 5. A script that keeps to its folder changes none of my real files.
 6. A script that itself read lines from under the loop is never listed among those that only held the list.
+7. The loop's own bytes and a thief's are never added into one row, and the rows add up to the list's size.
 
 ## Other rules
 - One run of a script appears once in "Started by", even if it replaces itself with a shell, as in `exec bash "$0"`.

@@ -41,6 +41,8 @@ The form is `who-ate-the-input [--stdin] [--timeout 30s] LIST SCRIPT [ARGUMENT..
 ## Names
 A program is called by its whole file name, without its folder. A script is called by its own file name when it's run directly, when its first line goes through `env` to any interpreter, and when it's the first argument of `sh`, `dash` or `bash`. Anything else, such as `bash -c …`, `bash -x monthly.sh` or `perl confirm.pl`, keeps the command's name.
 
+In "Where the list's bytes went", stolen bytes never share a row with other bytes. If one name has both kinds, the stolen ones are marked, as in `12  bash (stolen)`.
+
 ## How it works
 It stops each of the script's processes at every system call, with ptrace. The kernel's `kcmp` says which descriptors share a position. Around each read, the jump in that position is compared with the growth of the reader's counter in /proc, and if they differ, the bytes are uncertain. A reader is a thief if a process above it came back for more input afterward. src/linux.c makes the system calls that Stet lacks, and is trusted.
 

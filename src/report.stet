@@ -25,7 +25,7 @@ pub fn describe(account: Account, family: Family) -> List<Text> {
   stolen = thefts.map(theft => theft.span)
   paragraphs.append(list_lines("Lines probably lost", account.contents, stolen))
   paragraphs.append(list_lines("Lines in doubt", account.contents, doubtful_spans(account)))
-  paragraphs.push(describe_bytes(account, family))
+  paragraphs.push(describe_bytes(account, stolen, family))
   paragraphs
 }
 
@@ -67,16 +67,29 @@ fn list_lines(title: Str, contents: [u8], spans: [Span]) -> List<Text> {
   [paragraph("{title} ({found.size} of {lines.count(contents)}):", rows)]
 }
 
+// Whose bytes a row counts. A loop and its thief may have one name.
+data Share { label: Text, is_stolen: Bool }
+
 // The rows add up to the size of the list.
-fn describe_bytes(account: Account, family: Family) -> Text {
+fn describe_bytes(account: Account, stolen: [Span], family: Family) -> Text {
   ledger = account.opening.ledger
   total = account.contents.size
-  var shares = Map<Text, Int>()
+  stolen_starts = Set.of(stolen.map(span => span.start))
+  var shares = Map<Share, Int>()
   for span in ledger.spans {
-    shares.get_or_insert(owner_label(span.owner, family), 0) += span.size()
+    share = Share {
+      label: owner_label(span.owner, family),
+      is_stolen: stolen_starts.has(span.start),
+    }
+
+    shares.get_or_insert(share, 0) += span.size()
   }
 
-  var rows = shares.map((label, size) => "{aligned(size, total)}  {label}")
+  var rows = shares.map((share, size) => {
+    needs_mark = share.is_stolen and shares.has(Share { ..share, is_stolen: false })
+    "{aligned(size, total)}  {share.label}{if needs_mark { " (stolen)" } else { "" }}"
+  })
+
   if ledger.passed() < total {
     rows.push("{aligned(total - ledger.passed(), total)}  never reached")
   }
@@ -88,7 +101,8 @@ fn describe_bytes(account: Account, family: Family) -> Text {
 
   holders = account.opening.holders.keys().filter(holder => not family.launchers.has(holder))
   labels = Set.of(holders.map(holder => family.label(holder))).keys()
-  bystanders = labels.filter(label => not shares.has(label))
+  takers = Set.of(shares.map((share, _) => share.label))
+  bystanders = labels.filter(label => not takers.has(label))
   if not bystanders.is_empty() {
     rows.push("Held the list, but weren't seen to take any: {bystanders.join(", ")}")
   }
