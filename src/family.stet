@@ -69,6 +69,13 @@ pub fn Family.starters(self, id: ProgramId) -> List<ProgramId> {
   })
 }
 
+// A command such as the cat in `cat list | …`: it was started by the script, and started nothing.
+pub spec fn Family.is_lone_command(self, id: ProgramId) -> Bool {
+  not @get(id).is_fork
+    and @get(id).run != ProgramId(0)
+    and not @programs.any(program => program.parent == id)
+}
+
 // What a report calls the program.
 pub fn Family.label(self, id: ProgramId) -> Text {
   program = @get(id)

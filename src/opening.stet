@@ -41,6 +41,11 @@ pub fn Opening.move_to(edit self, position: Size, mover: Owner) {
 // Whether any program has tried to read, even if it found nothing.
 pub fn Opening.was_read(self) -> Bool { @step > 0 }
 
+// The programs that have tried to read.
+pub fn Opening.readers(self) -> List<ProgramId> {
+  @users.keys().filter(user => @users.get(user)?.last_read_step is not none)
+}
+
 pub fn Opening.has_doubt(self) -> Bool { @ledger.spans.any(span => span.owner is :uncertain(_)) }
 
 // Returns the program that had this opening to itself: nobody else used it or inherited it.

@@ -18,6 +18,13 @@ pub fn verdict(trace: Trace) -> Verdict {
     }
   }
 
+  // Nor is one given if only commands that can't be the loop read the list.
+  claim if result is :clear {
+    any account in trace.accounts {
+      any reader in account.opening.readers() { not trace.family.is_lone_command(reader) }
+    }
+  }
+
   if trace.accounts.any(account => not account.opening.thefts(trace.family).is_empty()) {
     :thief
   } else if trace.was_stopped {

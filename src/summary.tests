@@ -45,3 +45,59 @@ test "every opening is in the report" (stories: List<Story>) {
   healthy = stories.count(story => story is :healthy)
   expect text.contains(" in {healthy} opening") == (healthy > 0)
 }
+
+type Choice = Int where 0 <= it <= 5
+type Action = fork(Choice) | exec(Choice) | step(Choice) | read(Choice) | seek(Choice)
+
+// What the ticket's rule asks about a program. `origin` is itself, or what it's a subshell of.
+data Role { origin: Int, is_given: Bool, has_started: Bool = false, has_read: Bool = false }
+
+test "a quiet run is clear just when a likely loop tried to read" (actions: List<Action>) {
+  var trace = trace_of([]), roles: List<Role> = [Role { origin: 0, is_given: true }]
+  trace.family = Family.new()
+  _ = trace.family.add_exec(none, "monthly.sh", "sh monthly.sh")
+  for action in actions {
+    index = match action {
+      :fork(choice) | :exec(choice) | :step(choice) | :read(choice) | :seek(choice) =>
+        choice % roles.size
+    }
+
+    id = ProgramId(index)
+    var opening = Opening.new()
+    match action {
+      :fork(_) => {
+        _ = trace.family.add_fork(id)
+        roles.push(Role { origin: roles[index].origin, is_given: roles[index].is_given })
+      }
+      :exec(_) => {
+        _ = trace.family.add_exec(id, "job", "job")
+        roles[roles[index].origin].has_started = true
+        roles.push(Role { origin: roles.size, is_given: false })
+      }
+      :step(_) => {
+        _ = trace.family.add_step(id, "bash job")
+        roles.push(Role { origin: roles.size, is_given: roles[index].is_given })
+      }
+      :read(_) => {
+        opening.note_read(id, 0)
+        roles[index].has_read = true
+      }
+      :seek(_) => opening.note_seek(id, 0)
+    }
+
+    if action is :read(_) | :seek(_) { trace.accounts.push(Account { opening, contents: [] }) }
+  }
+
+  var expected = "Can't tell: nothing was seen reading the list."
+  if roles.any(role => role.has_read) {
+    expected = "Can't tell: no loop was seen reading the list."
+  }
+
+  for index, role in roles {
+    if role.has_read and (role.is_given or role.origin != index or role.has_started) {
+      expected = "No thief shared the list's file position."
+    }
+  }
+
+  expect write(trace).lines()[0] == expected
+}
