@@ -1,9 +1,5 @@
 # Notes
 
-## Open questions about the spec
-- **What is "a test copy" a copy of?** We copy the whole working folder, so that a script that moves or deletes its invoices does it to copies. It isn't a sandbox: absolute paths, mail and the network are the real ones.
-- **What about `cat list | while read …`?** A pipe has no file position, so we take it to be outside the spec. The report says how to rewrite the loop so that it can be checked.
-
 ## Rules that must always hold
 1. Processes that opened the list separately are never treated as sharing a position.
 2. Every byte that the position passed is assigned to one reader, or marked uncertain.
@@ -12,12 +8,14 @@
 5. A script that keeps to its folder changes none of my real files.
 6. A script that itself read lines from under the loop is never listed among those that only held the list.
 7. The loop's own bytes and a thief's are never added into one row, and the rows add up to the list's size.
+8. There's no all-clear when only plain commands, such as `cat` or `sort`, read the list.
 
 ## Other rules
 - One run of a script appears once in "Started by", even if it replaces itself with a shell, as in `exec bash "$0"`.
 - The steps that only launched a script aren't in "Started by", or among those that held the list. They're what its #! line runs until the script's file is first read, such as `env` or a pyenv shim and its helpers. A command that's written out, as in `timeout 60 ./send.sh`, is listed.
 - A script that replaces itself with a command that's given the script's own file, as in `exec perl -x "$0"`, isn't listed among those that held the list.
 - A link is called by its own name, and not its target's.
+- For an all-clear, the script that was given is the first command, with any steps that launch it. In `timeout 60 ./monthly.sh`, that's `timeout`. A program has started another command if it or a subshell of it ran one, with or without `exec`. A subshell alone isn't one, and a seek isn't a try at reading.
 - Bytes that a reader seeks back over, just after it took them, are given back, as with bash and `head`. Any other bytes that the position moves back over are uncertain.
 - Seeking forward takes bytes, as reading does. Linux's counter leaves out seeks and splices, so those are confirmed by the call's result.
 - A command that reads after the loop's last read isn't a thief, as in `{ read header; sort; } < list`, or when the loop breaks off. The report points it out.

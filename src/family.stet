@@ -13,6 +13,8 @@ pub type Family {
   pub readonly launchers: Set<ProgramId> = Set(),  // those that only helped to launch a script
 }
 
+pub const first_program = ProgramId(0)
+
 pub fn Family.new() -> Family { Family {} }
 
 pub fn Family.get(self, id: ProgramId) -> read Program { @programs[Int(id)] }
@@ -69,10 +71,34 @@ pub fn Family.starters(self, id: ProgramId) -> List<ProgramId> {
   })
 }
 
+// The programs that we take for a loop if they read the list: the script that was given, the
+// subshells, and those that started another command.
+pub fn Family.likely_loops(self) -> Set<ProgramId> {
+  claim every id in result { not @is_lone_command(id) }
+
+  var found = Set<ProgramId>()
+  for index, program in @programs {
+    id = ProgramId(index)
+    if program.is_fork or program.run == first_program { found.add(id) }
+    if program.run == id and program.parent is some(parent) { found.add(@original_of(parent)) }
+  }
+
+  found
+}
+
+// The program that this one is a fork of, through any number of forks, or else itself.
+fn Family.original_of(self, id: ProgramId) -> ProgramId {
+  claim result == id or @programs.any(program => program.parent == result)
+
+  var original = id
+  while @get(original).is_fork and @get(original).parent is some(parent) { original = parent }
+  original
+}
+
 // A command such as the cat in `cat list | …`: it was started by the script, and started nothing.
 pub spec fn Family.is_lone_command(self, id: ProgramId) -> Bool {
   not @get(id).is_fork
-    and @get(id).run != ProgramId(0)
+    and @get(id).run != first_program
     and not @programs.any(program => program.parent == id)
 }
 

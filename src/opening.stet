@@ -38,10 +38,7 @@ pub fn Opening.move_to(edit self, position: Size, mover: Owner) {
   @ledger.move_to(position, mover, @step)
 }
 
-// Whether any program has tried to read, even if it found nothing.
-pub fn Opening.was_read(self) -> Bool { @step > 0 }
-
-// The programs that have tried to read.
+// The programs that have tried to read, even if they found nothing.
 pub fn Opening.readers(self) -> List<ProgramId> {
   @users.keys().filter(user => @users.get(user)?.last_read_step is not none)
 }

@@ -1,6 +1,6 @@
 // Keeps track of which program each live task is running.
 import ./command { Command }
-import ./family { Family }
+import ./family { Family, first_program }
 import ./ledger { ProgramId }
 import ./linux { FileId, TaskId }
 import ./proc
@@ -14,8 +14,6 @@ pub type Processes {
   pub readonly running: Map<TaskId, ProgramId> = Map(),  // The threads of a process share one.
   scripts: Map<ProgramId, Script> = Map(),
 }
-
-const first_program = ProgramId(0)
 
 pub fn Processes.new() -> Processes { Processes {} }
 

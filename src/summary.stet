@@ -7,6 +7,7 @@ pub table Verdict | exit_code: u8 | headline: Str {
   thief           | 1             | "Something ate the input."
   stopped         | 3             | "Can't tell: the script was stopped before any theft was certain."
   unread          | 3             | "Can't tell: nothing was seen reading the list."
+  no_loop         | 3             | "Can't tell: no loop was seen reading the list."
   doubtful        | 3             | "Can't tell: some bytes couldn't be assigned to a reader."
 }
 
@@ -31,10 +32,13 @@ pub fn verdict(trace: Trace) -> Verdict {
     :stopped
   } else if trace.accounts.any(account => account.opening.has_doubt()) {
     :doubtful
-  } else if trace.accounts.any(account => account.opening.was_read()) {
-    :clear
-  } else {
+  } else if trace.accounts.all(account => account.opening.readers().is_empty()) {
     :unread
+  } else {
+    loops = trace.family.likely_loops()
+    has_seen_loop =
+      trace.accounts.any(account => account.opening.readers().any(id => loops.has(id)))
+    if has_seen_loop { :clear } else { :no_loop }
   }
 }
 
@@ -53,7 +57,7 @@ pub fn write(trace: Trace) -> Text {
   }
 
   if not loners.is_empty() { paragraphs.push(describe_loners(loners)) }
-  if outcome is :clear and shared_count == 0 { paragraphs.push(pipe_hint) }
+  if outcome is :no_loop or (outcome is :clear and shared_count == 0) { paragraphs.push(pipe_hint) }
   if outcome is :unread { paragraphs.push(stdin_hint) }
   if trace.has_seen_real_list { paragraphs.push(real_list_warning) }
   if trace.was_stopped {

@@ -39,3 +39,23 @@ change it to `while …; done < list`, and try again.
 
 The script exited with 0.
 END
+
+check "plain commands that share the list" 3 list sh -c '{ head -n 1; sort; } < list; true'
+says 'no loop was seen'
+says '24  sort'
+says 'A pipe has no file position'
+
+check "a shell that turns into a plain command" 3 list bash -c 'exec cat list'
+cannot_tell cat
+
+# This loop starts nothing, so it only counts as the script that was given.
+for first_line in '#!/bin/sh' '#!/usr/bin/env bash' '# no interpreter'; do
+  script quiet.sh "$first_line" 'while read -r line; do :; done < list'
+  check "$first_line" 0 list ./quiet.sh
+  check "$first_line, started by another" 3 list bash -c './quiet.sh; true'
+  cannot_tell quiet.sh
+done
+
+check "a loop in a subshell" 0 list sh -c '(while read -r line; do :; done < list); true'
+check "a program that starts commands" 0 list sh -c 'xargs -n 1 true < list; true'
+check "a loop in another language" 0 list perl -ne 1 list

@@ -76,7 +76,7 @@ check "a rewind" 3 list sh -c '{ read -r a; perl -e "sysseek STDIN, 0, 0"; read 
 says 'uncertain: the position was moved back'
 never_says 'Likely thief'
 
-check "a pipe" 0 list sh -c 'cat list | while read -r line; do cat; done'
+check "a pipe" 3 list sh -c 'cat list | while read -r line; do cat; done'
 says 'A pipe has no file position'
 
 check "the real list" 1 list sh -c "while read -r line; do cat; done < '$PWD/list'"
