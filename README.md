@@ -44,7 +44,7 @@ A program is called by its whole file name, without its folder. A script is call
 In "Where the list's bytes went", stolen bytes never share a row with other bytes. If one name has both kinds, the stolen ones are marked, as in `12  bash (stolen)`.
 
 ## When it can't tell
-An all-clear needs the list to have been read, or tried, by the script that you gave, by a subshell, or by a program that started another command. Otherwise the report begins "Can't tell: no loop was seen reading the list", and the exit code is 3. That's what you get for `cat list | while …`, since a pipe has no file position, and for a loop over a sorted copy.
+An all-clear needs the list to have been read, or tried, by the script that you gave, by a subshell, or by a program that started another command. Otherwise the report begins "Can't tell: no loop was seen reading the list", and the exit code is 3. That's what you get for `cat list | while …`, since a pipe has no file position, and for a loop over a sorted copy. A common plain command, such as `cat` or `sort`, doesn't count as a script even if you give it as one.
 
 The rule is a guess: a script that reads the list itself and also loops over a pipe may still be called clear.
 

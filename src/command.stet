@@ -68,6 +68,14 @@ pub fn Command.is_given(self, file: FileId) -> Bool {
   @words.any(word => proc.file_at(@task, word) == file)
 }
 
+// Whether it's one of the usual commands that only take data, and so can't be running a script.
+pub fn Command.is_plain(self) -> Bool { @script is none and plain_names.words().has(@name) }
+
+const plain_names = """
+  base64 cat cksum cmp comm cp cut dd diff fold grep gzip head join md5sum nl od paste rev sed
+  sha1sum sha256sum shuf sort tac tail tee tr uniq wc
+  """
+
 fn is_shell(path: [u8]) -> Bool { name_of(path) is "sh" | "dash" | "bash" }
 
 // A shell's options begin with - or +.

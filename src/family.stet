@@ -10,6 +10,7 @@ pub data Program { name: Text, command: Text, is_fork: Bool, parent: ProgramId?,
 
 pub type Family {
   programs: List<Program> = [],
+  is_script_given: Bool = true,                    // as opposed to a plain command, such as cat
   pub readonly launchers: Set<ProgramId> = Set(),  // those that only helped to launch a script
 }
 
@@ -38,6 +39,9 @@ fn Family.add(edit self, take program: Program) -> ProgramId {
   @programs.push(program)
   id
 }
+
+// Records that what we were given to run is no script.
+pub fn Family.note_no_script(edit self) { @is_script_given = false }
 
 pub fn Family.note_launcher(edit self, id: ProgramId) { @launchers.add(id) }
 
@@ -79,7 +83,7 @@ pub fn Family.likely_loops(self) -> Set<ProgramId> {
   var found = Set<ProgramId>()
   for index, program in @programs {
     id = ProgramId(index)
-    if program.is_fork or program.run == first_program { found.add(id) }
+    if program.is_fork or (program.run == first_program and @is_script_given) { found.add(id) }
     if program.run == id and program.parent is some(parent) { found.add(@original_of(parent)) }
   }
 
@@ -95,10 +99,10 @@ fn Family.original_of(self, id: ProgramId) -> ProgramId {
   original
 }
 
-// A command such as the cat in `cat list | …`: it was started by the script, and started nothing.
+// A command such as the cat in `cat list | …`: it isn't the given script, and it started nothing.
 pub spec fn Family.is_lone_command(self, id: ProgramId) -> Bool {
   not @get(id).is_fork
-    and @get(id).run != first_program
+    and (@get(id).run != first_program or not @is_script_given)
     and not @programs.any(program => program.parent == id)
 }
 

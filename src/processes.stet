@@ -47,6 +47,7 @@ pub fn Processes.note_exec(
   started: Command,
 ) -> ProgramId {
   parent = @program_of(task)
+  if parent is none and started.is_plain() { @family.note_no_script() }
   @forget(former_task)
   program = @add_program(parent, started)
   @running[task] = program
@@ -57,6 +58,7 @@ fn Processes.add_program(edit self, parent: ProgramId?, started: Command) -> Pro
   // A program that hands its script to another command leaves the running of it to that one.
   if parent is some(previous)
       and @scripts.get(previous) is some(script)
+      and (script.launch is not none or not started.is_plain())
       and started.is_given(script.file) {
     @family.note_launcher(previous)
     if script.launch is not none {

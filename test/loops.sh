@@ -59,3 +59,11 @@ done
 check "a loop in a subshell" 0 list sh -c '(while read -r line; do :; done < list); true'
 check "a program that starts commands" 0 list sh -c 'xargs -n 1 true < list; true'
 check "a loop in another language" 0 list perl -ne 1 list
+
+# A plain command isn't a script, even if it's given as one. A script may still have its name.
+check "cat as the script" 3 list cat list
+cannot_tell cat
+check "sort as the script" 3 --stdin list sort
+cannot_tell sort
+cp quiet.sh sort
+check "a script called sort" 0 list ./sort

@@ -178,3 +178,8 @@ ln -s /bin/bash ../sh  # outside the folder, where it stays a link
 script monthly.sh 'while read -r line; do jobs/confirm.sh; done < list'
 check "no #! line, where sh is bash" 1 list "$(dirname "$PWD")/sh" monthly.sh
 has_row 'Likely thief: a subshell of confirm.sh'
+
+script log.sh '#!/usr/bin/env bash' 'exec cat "$0" - > /dev/null'
+steals ./log.sh
+has_row 'Likely thief: cat'
+says 'to take any: log.sh'
