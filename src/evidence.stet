@@ -23,6 +23,16 @@ pub fn owner_of_jump(caller: ProgramId, evidence: Evidence) -> Owner {
     (result == :reader(caller)) == (evidence.counted == evidence.after - evidence.before)
   }
 
+  // A splice has to have returned the size of the jump, and a seek the position that it ended at.
+  claim if evidence.was_alone and evidence.kind is :splice {
+    (result == :reader(caller))
+      == (evidence.returned is some(size) and evidence.before + size == evidence.after)
+  }
+
+  claim if evidence.was_alone and evidence.kind is :seek {
+    (result == :reader(caller)) == (evidence.returned is some(offset) and offset == evidence.after)
+  }
+
   // A caller that read nothing, or whose seek failed, isn't blamed for a jump.
   claim if evidence.after > evidence.before
       and (evidence.counted else 0) == 0
