@@ -1,8 +1,9 @@
 // Decides who made a jump of the position, from what was measured around one system call.
 import ./ledger { Owner, ProgramId }
 
-// The kinds of system call that can move a position. Linux doesn't count a splice as reading.
-pub type CallKind = read | send | splice | seek
+// The kinds of system call that use a position. Linux doesn't count a splice as reading. A tell is
+// a seek that only asks where the position is.
+pub type CallKind = read | send | splice | seek | tell
 
 // Whether the call can wait for another process, as it does to write to a full pipe.
 pub fn CallKind.may_wait(self) -> Bool { self is :send | :splice }
@@ -40,6 +41,9 @@ pub fn owner_of_jump(caller: ProgramId, evidence: Evidence) -> Owner {
     result is :uncertain(_)
   }
 
+  // Nor is one that only asked for the position, though its answer matches.
+  claim if evidence.kind is :tell { result is :uncertain(_) }
+
   if not evidence.was_alone { return :uncertain(:overlap) }
 
   jump = evidence.after - evidence.before
@@ -47,6 +51,7 @@ pub fn owner_of_jump(caller: ProgramId, evidence: Evidence) -> Owner {
     :read | :send => evidence.counted == jump
     :splice => evidence.returned == jump
     :seek => evidence.returned == evidence.after
+    :tell => return :uncertain(:unseen)
   }
 
   if is_confirmed { :reader(caller) } else { :uncertain(:unconfirmed) }

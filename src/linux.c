@@ -158,12 +158,16 @@ static Stop entering(CallKind kind, uint64_t descriptor) {
   return (Stop){.kind = Stop_entering, .entering = {kind, (int)descriptor}};
 }
 
+static bool is_tell(const uint64_t *seek_arguments) {
+  return seek_arguments[1] == 0 && (int)seek_arguments[2] == SEEK_CUR;
+}
+
 // A call that's given an offset of its own leaves the descriptor's position alone.
 static Stop decode_entry(uint64_t number, const uint64_t *arguments) {
   switch (number) {
     case SYS_read:
     case SYS_readv: return entering(CallKind_read, arguments[0]);
-    case SYS_lseek: return entering(CallKind_seek, arguments[0]);
+    case SYS_lseek: return entering(is_tell(arguments) ? CallKind_tell : CallKind_seek, arguments[0]);
     case SYS_preadv2: if ((int64_t)arguments[3] == -1) return entering(CallKind_read, arguments[0]); break;
     case SYS_copy_file_range: if (!arguments[1]) return entering(CallKind_read, arguments[0]); break;
     case SYS_sendfile: if (!arguments[2]) return entering(CallKind_send, arguments[1]); break;

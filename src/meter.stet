@@ -57,7 +57,7 @@ fn Meter.admit_waiting(edit self) {
 
 fn Meter.start(edit self, call: Call) {
   @catch_up()
-  if call.kind is :seek {
+  if call.kind is :seek | :tell {
     @opening.note_seek(call.program, call.descriptor)
   } else {
     @opening.note_read(call.program, call.descriptor)

@@ -68,6 +68,15 @@ test "a jump that's larger than the caller's count isn't blamed on it" {
   expect meter.owners() == [(6, :uncertain(:unconfirmed))]
 }
 
+test "a task that only asks for the position isn't a reader, whatever happens meanwhile" {
+  var meter = shared_meter()
+  meter.enter(call(1, :tell))
+  _ = Linux.read_bytes(2, 0, 4)
+  meter.leave(1, 4)
+  expect meter.opening.readers().is_empty()
+  expect meter.owners() == [(4, :uncertain(:unseen))]
+}
+
 test "a seek beyond the end passes only the bytes that are there" {
   var meter = shared_meter()
   meter.enter(call(2, :seek))

@@ -6,6 +6,7 @@
 #include <sys/mman.h>
 #include <sys/prctl.h>
 #include <sys/sendfile.h>
+#include <sys/stat.h>
 #include <sys/uio.h>
 #include <unistd.h>
 
@@ -33,6 +34,18 @@ static void in_thread(void *work(void *)) {
   pthread_join(thread, NULL);
 }
 
+// Nothing shows who moves the position while a private process reads.
+static void nibble_in_private(void) {
+  prctl(PR_SET_DUMPABLE, 0);
+  while (read(0, buffer, 4) > 0) {}
+}
+
+static void ask_position_until_end(void) {
+  struct stat list;
+  fstat(0, &list);
+  while (lseek(0, 0, SEEK_CUR) < list.st_size) {}
+}
+
 int main(int count, char **words) {
   const char *way = words[count - 1];
   struct iovec vector = {buffer, sizeof buffer};
@@ -54,5 +67,7 @@ int main(int count, char **words) {
   if (!strcmp(way, "mmap")) buffer[0] = *(char *)mmap(NULL, 1, PROT_READ, MAP_SHARED, 0, 0);
   if (!strcmp(way, "private") && prctl(PR_SET_DUMPABLE, 0) == 0) read_input(NULL);
   if (!strcmp(way, "write")) write(0, "INV-X\n", 6);
+  if (!strcmp(way, "nibble")) nibble_in_private();
+  if (!strcmp(way, "tell")) ask_position_until_end();
   return 0;
 }

@@ -52,6 +52,17 @@ check "separate readers that race" 0 long sh -c '
   wait'
 for name in one two three sh; do says "$name: 23,893 bytes in 1 opening"; done
 
+cp reader asker
+check "a holder that only asks for the position, while another moves it" 3 long sh -c '
+  exec 3< long
+  read -r line <&3
+  ./asker tell <&3 &
+  ./reader nibble <&3
+  wait
+  read -r line <&3'
+never_says 'Likely thief'
+grep -q 'to take any: .*asker' "$out" || fail "expected asker to have only held the list"
+
 # A program's name is its file's, whatever its first word is.
 cp reader a-reader-with-a-long-name
 check "another first word" 1 list bash -c \
