@@ -26,6 +26,7 @@
 - A second `read` by the loop's own process isn't a theft, but one in a subshell is.
 - Calls on a shared position are made to take turns, which may change how a race comes out. Nobody waits behind a `splice` or `sendfile`, and what overlaps one is uncertain.
 - What a private or 32-bit process reads is uncertain. Under tracing, `sudo` gains no rights, and the script can't run a debugger of its own.
+- A thread that has unshared its descriptors is only followed on an opening that its process has too.
 - A line is shown as it stood when its opening was first read. The list may be renamed, or saved again under its name, but a copy under another name isn't tracked.
 - The run lasts until the script's background jobs have ended too.
 - The copy is made in `$TMPDIR` or /tmp, and removed afterward. What a link leads to is copied too. Sockets, devices, unreadable files, broken links and links to a folder above are left out, with a warning. Links to /dev are kept.

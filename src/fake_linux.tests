@@ -6,6 +6,7 @@ pub shared type FakeLinux {
   pub positions: List<Int> = [],               // one for each opening
   pub openings: Map<(Int, Int), Int> = Map(),  // by task and descriptor
   pub counters: Map<Int, Int> = Map(),
+  pub processes: Map<Int, Int> = Map(),  // for each task that's a thread of another
   pub resumed: List<Int> = [],
   pub borrowed: Int = 0,
 }
@@ -44,7 +45,7 @@ pub FakeLinux is Linux {
   fn read_proc(self, task: TaskId, name: Str) -> List<u8>? {
     match name {
       "io" => "rchar: {@counters.get(task) else 0}\n".into_bytes()
-      "status" => "Tgid: {task}\nPPid: 1\nTracerPid: 9\n".into_bytes()
+      "status" => "Tgid: {@processes.get(task) else task}\nPPid: 1\nTracerPid: 9\n".into_bytes()
       else => none
     }
   }

@@ -28,6 +28,18 @@ pub fn Watch.new(list: ListPaths) -> Watch {
 
 // Resumes the caller, now or when it's its turn. `tasks` has every live task.
 pub fn Watch.enter(edit self, call: Call, tasks: Map<TaskId, ProgramId>) {
+  // A call is measured by the meter whose position it shares, and by no other.
+  claim before Meter.enter(meter, entered) {
+    entered == call and Linux.shares_position(call.task, call.descriptor, meter.file) returned true
+  }
+
+  claim if succeeds {
+    Meter.enter called or is_apart_from(old @meters, call.task, call.descriptor)
+  }
+
+  // A position never gets a second meter, which would hide the thief from its victim.
+  claim before Meter.new(_) { is_apart_from(old @meters, call.task, call.descriptor) }
+
   match find_meter(@meters, call.task, call.descriptor) else @add_meter(call, tasks) {
     some(index) => @meters[index].enter(call)
     none => Linux.resume(call.task, 0)
@@ -82,11 +94,20 @@ fn find_meter(meters: [Meter], task: TaskId, descriptor: Int) -> Int? {
       and Linux.shares_position(task, descriptor, meters[index].file) returned true
   }
 
+  claim if succeeds and result is none { is_apart_from(meters, task, descriptor) }
+
   for index, meter in meters {
     if Linux.shares_position(task, descriptor, meter.file) { return index }
   }
 
   none
+}
+
+// The kernel has said of each of these meters that the descriptor doesn't share its position.
+spec fn is_apart_from(meters: [Meter], task: TaskId, descriptor: Int) -> Bool {
+  every meter in meters {
+    Linux.shares_position(task, descriptor, meter.file) returned false
+  }
 }
 
 // Returns none unless the call is about the list.
@@ -99,6 +120,13 @@ fn Watch.add_meter(edit self, call: Call, tasks: Map<TaskId, ProgramId>) -> Int?
 
   @close_unused(tasks)
   borrowed = try Linux.borrow((try proc.status(call.task)).process, call.descriptor)
+
+  // A thread may have descriptors of its own, and then we've borrowed some other opening.
+  if not Linux.shares_position(call.task, call.descriptor, borrowed) {
+    Linux.give_up(borrowed)
+    return none
+  }
+
   if is_real { @has_seen_real_list = true }
   @meters.push(Meter.new(borrowed))
   @meters.size - 1

@@ -40,6 +40,16 @@ test "two openings at the same position of the same file stay apart, and needn't
     == [[Owner.reader(ProgramId(1))], [Owner.reader(ProgramId(2))]]
 }
 
+test "a thread with descriptors of its own isn't measured on its process's opening" {
+  var watch = new_watch()
+  Linux.processes[2] = 1
+  for task in [1, 2] { Linux.open(task, 0) }
+  for task in [1, 2, 1] { _ = watch.read_bytes(task, 1) }
+  expect Linux.resumed == [1, 2, 1]
+  expect watch.finish().map(account => account.opening.readers()) == [[ProgramId(1)]]
+  expect Linux.borrowed == 0
+}
+
 test "an opening is given up once its last holder has closed it" {
   var watch = new_watch()
   Linux.open(1, 0)

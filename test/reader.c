@@ -2,6 +2,7 @@
 #define _GNU_SOURCE
 #include <fcntl.h>
 #include <pthread.h>
+#include <sched.h>
 #include <string.h>
 #include <sys/mman.h>
 #include <sys/prctl.h>
@@ -26,6 +27,12 @@ static void *read_zeros(void *unused) {
 static void *become_cat(void *unused) {
   execlp("cat", "cat", NULL);
   return unused;
+}
+
+static void *read_own_opening(void *unused) {
+  unshare(CLONE_FILES);
+  dup2(open("list", O_RDONLY), 0);
+  return read_input(unused);
 }
 
 static void in_thread(void *work(void *)) {
@@ -63,6 +70,7 @@ int main(int count, char **words) {
   if (!strcmp(way, "seek")) lseek(0, 1000, SEEK_END);
   if (!strcmp(way, "thread")) in_thread(read_input);
   if (!strcmp(way, "exec")) in_thread(become_cat);
+  if (!strcmp(way, "unshare")) in_thread(read_own_opening);
   if (!strcmp(way, "pread")) pread(0, buffer, sizeof buffer, 0);
   if (!strcmp(way, "mmap")) buffer[0] = *(char *)mmap(NULL, 1, PROT_READ, MAP_SHARED, 0, 0);
   if (!strcmp(way, "private") && prctl(PR_SET_DUMPABLE, 0) == 0) read_input(NULL);

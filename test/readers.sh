@@ -16,7 +16,7 @@ check "an exec by a thread" 1 list sh -c "$loop < list" exec
 says 'Likely thief: cat'
 says 'Started by: sh > reader'
 
-for way in pread mmap nothing; do
+for way in pread mmap unshare nothing; do
   check "$way" 0 list sh -c "$loop < list" "$way"
   says 'to take any: reader'
 done
