@@ -22,12 +22,21 @@ pub fn Span.covers(self, byte: Int) -> Bool { @start <= byte < @end }
 
 pub type Ledger { pub readonly spans: List<Span> = [], pub readonly position: Size = 0 }
   claim is_tiling(@spans)
+  claim are_in_order(@spans)
   claim @position <= end_of(@spans)
 
 // The spans start at 0, and follow each other with no gap and no overlap.
 pub spec fn is_tiling(spans: [Span]) -> Bool {
   every i in 0..spans.size {
     spans[i].start == end_of(spans[..i]) and spans[i].start < spans[i].end
+  }
+}
+
+// Each span has a byte, and ends before any later one starts. There may be gaps.
+pub spec fn are_in_order(spans: [Span]) -> Bool {
+  every i in 0..spans.size {
+    spans[i].start < spans[i].end
+      and every j in i + 1..spans.size { spans[i].end <= spans[j].start }
   }
 }
 
@@ -60,6 +69,26 @@ pub fn Ledger.move_to(edit self, to: Size, mover: Owner, step: Int) {
     }
   }
 
+  // Nobody loses a byte, unless the position moves back over it.
+  claim @passed() <= max(to, (old self).passed())
+  claim every i, earlier in old @spans {
+    if to >= old @position {
+      is_kept(earlier, @spans.get(i), up_to: earlier.end)
+    } else {
+      to <= earlier.start or is_kept(earlier, @spans.get(i), up_to: min(earlier.end, to))
+    }
+  }
+
+  // Bytes that it moves back over are uncertain, or else were the mover's and are given back.
+  claim if to < old @position {
+    every span in @spans { span.end <= to or span.owner == :uncertain(:rewound) }
+  }
+
+  claim every earlier in old @spans { earlier.end <= @passed() or earlier.owner == mover }
+
+  // A span keeps the step at which it began.
+  claim every i, span in @spans { span.step == step or span.step == (old @spans).get(i)?.step }
+
   if to < @position {
     if @spans.last() is some(last) and last.owner == mover and mover is :reader(_) {
       cut(edit @spans, max(to, last.start))
@@ -73,6 +102,11 @@ pub fn Ledger.move_to(edit self, to: Size, mover: Owner, step: Int) {
   }
 
   @position = to
+}
+
+// Whether `later` is the same span as `earlier`, and still reaches `up_to`.
+spec fn is_kept(earlier: Span, later: Span?, up_to: Int) -> Bool {
+  later is some(span) and span == Span { ..earlier, end: span.end } and span.end >= up_to
 }
 
 // Gives `owner` the bytes between the end of the spans and `end`, if there are any.
