@@ -13,6 +13,10 @@ pub type Family {
   is_script_given: Bool = true,                    // as opposed to a plain command, such as cat
   pub readonly launchers: Set<ProgramId> = Set(),  // those that only helped to launch a script
 }
+  // A parent is older than its child, so nobody is above itself.
+  claim every index, program in @programs {
+    if program.parent is some(parent) { 0 <= Int(parent) < index }
+  }
 
 pub const first_program = ProgramId(0)
 
@@ -22,22 +26,38 @@ pub fn Family.get(self, id: ProgramId) -> read Program { @programs[Int(id)] }
 
 // Records that `parent` was replaced by another program, or with none, that the script started.
 pub fn Family.add_exec(edit self, parent: ProgramId?, name: Str, command: Str) -> ProgramId {
+  claim @has_added(result, parent, to: old self)
+
   @add(Program { name, command, is_fork: false, parent, run: ProgramId(@programs.size) })
 }
 
 // Records that `parent` was replaced by the next program in the same run of its script.
 pub fn Family.add_step(edit self, parent: ProgramId, command: Str) -> ProgramId {
+  claim @has_added(result, parent, to: old self)
+
   @add(Program { ..@get(parent), command, is_fork: false, parent })
 }
 
 pub fn Family.add_fork(edit self, parent: ProgramId) -> ProgramId {
+  claim @has_added(result, parent, to: old self)
+
   @add(Program { ..@get(parent), is_fork: true, parent })
 }
 
 fn Family.add(edit self, take program: Program) -> ProgramId {
+  require program.parent is not some(parent) or 0 <= Int(parent) < @programs.size
+
   id = ProgramId(@programs.size)
   @programs.push(program)
   id
+}
+
+// Whether `id` is the only new program, and is a child of `parent`.
+spec fn Family.has_added(self, id: ProgramId, parent: ProgramId?, to: Family) -> Bool {
+  Int(id) == to.programs.size
+    and @programs.last() is some(added)
+    and added.parent == parent
+    and @programs == to.programs + [added]
 }
 
 // Records that what we were given to run is no script.
@@ -56,10 +76,26 @@ pub fn Family.note_launched(edit self, first_step: ProgramId, interpreter: Progr
   }
 }
 
+// Whether `above` is the program's parent, or its parent's parent, and so on.
+pub spec fn Family.is_above(self, above: ProgramId, id: ProgramId) -> Bool {
+  claim if result { Int(above) < Int(id) }
+  decreases max(Int(id), 0)
+
+  parent = @programs.get(Int(id))?.parent else return false
+  parent == above or @is_above(above, parent)
+}
+
 // The programs that led to this one, nearest first.
 pub fn Family.ancestors(self, id: ProgramId) -> List<ProgramId> {
+  claim every other: ProgramId { result.has(other) == @is_above(other, id) }
+
   var found = List<ProgramId>(), next = @get(id).parent
   while next is some(ancestor) {
+    invariant every other: ProgramId {
+      @is_above(other, id)
+        == (found.has(other) or (next is some(rest) and (rest == other or @is_above(other, rest))))
+    }
+
     found.push(ancestor)
     next = @get(ancestor).parent
   }

@@ -11,6 +11,14 @@ pub type Opening {
   pub readonly holders: Set<ProgramId> = Set(),  // the commands that inherited it
   step: Int = 0,                                 // counts reads, to put them in order
 }
+  // Nothing is dated later than now.
+  claim every span in @ledger.spans { span.step <= @step }
+  claim every _, use in @users { (use.last_read_step else @step) <= @step }
+
+  // Only a program that made a call on the list has any of its bytes.
+  claim every span in @ledger.spans {
+    if span.owner is :reader(reader) { @users.has(reader) }
+  }
 
 // Bytes that `thief` took from under `victim`, through its descriptor with that number.
 pub data Theft { span: Span, thief: ProgramId, victim: ProgramId, descriptor: Int }
@@ -20,26 +28,72 @@ pub fn Opening.new() -> Opening { Opening {} }
 pub fn Opening.note_holder(edit self, program: ProgramId) {
   // Holding the list changes nothing that a theft is worked out from.
   claim identical(self, Opening { ..old self, holders: @holders })
+  claim every other: ProgramId {
+    @holders.has(other) == (other == program or (old @holders).has(other))
+  }
 
   @holders.add(program)
 }
 
 // Records that `program` is about to read, even if it will find nothing left.
 pub fn Opening.note_read(edit self, program: ProgramId, descriptor: Int) {
+  // It has now come back after every span so far, and nobody else's record has changed.
+  claim @has_read(program) and every span in @ledger.spans { @has_read_after(program, span) }
+  claim every other: ProgramId {
+    other == program or @last_read(other) == (old self).last_read(other)
+  }
+
+  claim @ledger == old @ledger
+
   @step += 1
   @users[program] = Use { descriptor, last_read_step: @step }
 }
 
 pub fn Opening.note_seek(edit self, program: ProgramId, descriptor: Int) {
+  // A seek doesn't count as coming back for more.
+  claim every other: ProgramId { @last_read(other) == (old self).last_read(other) }
+  claim @ledger == old @ledger
+
   @users[program] = Use { descriptor, last_read_step: @users.get(program)?.last_read_step }
 }
 
 pub fn Opening.move_to(edit self, position: Size, mover: Owner) {
+  require mover is not :reader(reader) or @users.has(reader)
+
+  // A read that came before a span began doesn't count as coming back for it.
+  claim every i, span in @ledger.spans {
+    span.step == (old @ledger.spans).get(i)?.step
+      or every program: ProgramId { not @has_read_after(program, span) }
+  }
+
+  claim @ledger.position == position and identical(self, Opening { ..old self, ledger: @ledger })
+
   @ledger.move_to(position, mover, @step)
+}
+
+spec fn Opening.last_read(self, program: ProgramId) -> Int? { @users.get(program)?.last_read_step }
+
+pub spec fn Opening.has_read(self, program: ProgramId) -> Bool { @last_read(program) is not none }
+
+pub spec fn Opening.has_read_after(self, program: ProgramId, span: Span) -> Bool {
+  @last_read(program) is some(step) and span.step < step
+}
+
+// What a theft is: a reader took the span, and then a program above it came back for more.
+pub spec fn Opening.is_stolen(self, span: Span, family: Family) -> Bool {
+  span.owner is :reader(taker) and any victim: ProgramId {
+    family.is_above(victim, taker) and @has_read_after(victim, span)
+  }
+}
+
+pub spec fn Opening.has_theft(self, family: Family) -> Bool {
+  any span in @ledger.spans { @is_stolen(span, family) }
 }
 
 // The programs that have tried to read, even if they found nothing.
 pub fn Opening.readers(self) -> List<ProgramId> {
+  claim every program: ProgramId { result.has(program) == @has_read(program) }
+
   @users.keys().filter(user => @users.get(user)?.last_read_step is not none)
 }
 
@@ -59,6 +113,14 @@ fn Opening.came_back_after(self, program: ProgramId, span: Span) -> Bool {
 // Taking bytes is theft if a program above the taker came back for more. If none did, the input was
 // handed on, as in `{ read header; sort; } < list`.
 fn Opening.theft_of(self, span: Span, family: Family) -> Theft? {
+  claim (result is not none) == @is_stolen(span, family)
+  claim if result is some(theft) {
+    theft.span == span
+      and span.owner == :reader(theft.thief)
+      and family.is_above(theft.victim, theft.thief)
+      and @has_read_after(theft.victim, span)
+  }
+
   :reader(thief) = span.owner else return none
   victim = try family.ancestors(thief).last_where(above => @came_back_after(above, span))
   use = @users.get(thief) else panic("a reader is noted before it moves the position")
@@ -82,6 +144,18 @@ pub fn Opening.thefts(self, family: Family) -> List<Theft> {
       and theft.span.owner == :reader(theft.thief)
       and theft.span.start < theft.span.end
   }
+
+  // Its victim is above it, and came back for more.
+  claim every theft in result {
+    family.is_above(theft.victim, theft.thief) and @has_read_after(theft.victim, theft.span)
+  }
+
+  // Every theft is found, and only once.
+  claim every span in @ledger.spans {
+    @is_stolen(span, family) == any theft in result { theft.span == span }
+  }
+
+  claim ledger.are_in_order(result.map(theft => theft.span))
 
   @ledger.spans.filter_map(span => @theft_of(span, family))
 }

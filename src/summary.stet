@@ -12,6 +12,10 @@ pub table Verdict | exit_code: u8 | headline: Str {
 }
 
 pub fn verdict(trace: Trace) -> Verdict {
+  // Any theft, in any opening, decides the verdict.
+  claim (result is :thief)
+    == any account in trace.accounts { account.opening.has_theft(trace.family) }
+
   // An all-clear is never given while a byte is uncertain.
   claim if result is :clear {
     every account in trace.accounts {
