@@ -11,7 +11,21 @@ pub data Call { task: TaskId, program: ProgramId, kind: CallKind, descriptor: In
 data Running { call: Call, position: Size, bytes_read: Int?, is_alone: Bool }
 
 // What happened to an opening, and the bytes that were there to read.
-pub data Account { opening: Opening, contents: List<u8> }
+pub type Account { pub readonly opening: Opening, pub readonly contents: List<u8> }
+  // Every byte that was passed is there to show, if the opening was shared.
+  claim @opening.ledger.passed() <= @contents.size or @opening.sole_user() is not none
+
+pub fn Account.new(take opening: Opening, take contents: List<u8>) -> Account {
+  require opening.ledger.passed() <= contents.size
+
+  Account { opening, contents }
+}
+
+// A script may look something up in the list for each of its lines, so we don't keep the bytes of
+// an opening that can't have lost any.
+pub fn Account.drop_unneeded_contents(edit self) {
+  if @opening.sole_user() is not none { @contents = [] }
+}
 
 pub type Meter {
   pub readonly file: Borrowed,
@@ -20,6 +34,10 @@ pub type Meter {
   running: List<Running> = [],
   waiting: Deque<Call> = Deque(),
 }
+  claim @opening.ledger.passed() <= @contents.size
+
+  // Calls that overlap are all marked.
+  claim @running.size <= 1 or every running in @running { not running.is_alone }
 
 pub fn Meter.new(file: Borrowed) -> Meter { Meter { file } }
 
@@ -29,12 +47,28 @@ pub fn Meter.is_busy(self) -> Bool { not @running.is_empty() }
 
 // Resumes the caller when it's its turn.
 pub fn Meter.enter(edit self, call: Call) {
+  // Nobody gets a byte for a call that hasn't been made yet.
+  claim before Opening.move_to(_, _, mover) { mover is :uncertain(_) }
+
   @waiting.push_back(call)
   @admit_waiting()
 }
 
 // Records that `task` is back from a system call, or will never be. It may have been any call.
 pub fn Meter.leave(edit self, task: TaskId, returned: Int?) {
+  // Only the program whose call has ended can get bytes, and only if the evidence says so.
+  claim before Opening.move_to(_, position, mover) {
+    mover is :uncertain(_) or any evidence.owner_of_jump(caller, measured) returned owner {
+      owner == mover and measured.after == position and any running in old @running {
+        running.call.task == task
+          and running.call.program == caller
+          and running.call.kind == measured.kind
+          and running.position == measured.before
+          and running.is_alone == measured.was_alone
+      }
+    }
+  }
+
   @waiting.retain(call => call.task != task)
   index = @running.find_where(running => running.call.task == task) else return
   @finish(@running.remove(index), returned)
@@ -42,6 +76,14 @@ pub fn Meter.leave(edit self, task: TaskId, returned: Int?) {
 }
 
 pub fn Meter.close(take self) -> Account {
+  claim before Opening.move_to(_, _, mover) { mover is :uncertain(_) }
+
+  // The account goes as far as the position did, or else to the end of the list.
+  claim if succeeds {
+    last Linux.position(@file) returned position
+      and result.opening.ledger.passed() >= min(position, result.contents.size)
+  }
+
   @catch_up()
   Linux.give_up(@file)
   Account { opening: @opening, contents: @contents }

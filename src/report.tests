@@ -19,7 +19,7 @@ fn described(contents: [u8], commands: [Str], reads: [(Int, Size)]) -> Text {
     }
   }
 
-  describe(Account { opening, contents }, family).join("\n")
+  describe(Account(opening, contents), family).join("\n")
 }
 
 test "a theft, a doubt and a bystander" {

@@ -20,7 +20,7 @@ fn account_of(story: Story) -> Account {
 
   opening.note_read(script, 0)
   opening.move_to(4, :reader(script))
-  Account { opening, contents: "a\nb\n".bytes }
+  Account(opening, "a\nb\n".bytes)
 }
 
 fn trace_of(stories: [Story], was_stopped: Bool = false) -> Trace {
@@ -85,7 +85,7 @@ test "a quiet run is clear just when a likely loop tried to read" (actions: List
       :seek(_) => opening.note_seek(id, 0)
     }
 
-    if action is :read(_) | :seek(_) { trace.accounts.push(Account { opening, contents: [] }) }
+    if action is :read(_) | :seek(_) { trace.accounts.push(Account(opening, [])) }
   }
 
   var expected = "Can't tell: nothing was seen reading the list."

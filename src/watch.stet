@@ -74,11 +74,9 @@ pub fn Watch.finish(edit self) -> List<Account> {
   replace(edit @accounts, [])
 }
 
-// A script may look something up in the list for each of its lines, so we don't keep the bytes of
-// an opening that can't have lost any.
 fn Watch.close(edit self, index: Int) {
   var account = @meters.remove(index).close()
-  if account.opening.sole_user() is not none { account.contents = [] }
+  account.drop_unneeded_contents()
   @accounts.push(account)
 }
 
