@@ -57,6 +57,8 @@ fn advice(descriptor: Int) -> Text {
 
 // Returns no paragraph if the spans have no lines.
 fn list_lines(title: Str, contents: [u8], spans: [Span]) -> List<Text> {
+  proved require ledger.are_in_order(spans)
+
   found = lines.touched_by(contents, spans)
   last = found.last() else return []
   rows = found.map(line => {
@@ -72,11 +74,11 @@ data Share { label: Text, is_stolen: Bool }
 
 // The rows add up to the size of the list.
 fn describe_bytes(account: Account, stolen: [Span], family: Family) -> Text {
-  ledger = account.opening.ledger
+  passed = account.opening.ledger.passed()
   total = account.contents.size
   stolen_starts = Set.of(stolen.map(span => span.start))
   var shares = Map<Share, Int>()
-  for span in ledger.spans {
+  for span in account.opening.ledger.spans {
     share = Share {
       label: owner_label(span.owner, family),
       is_stolen: stolen_starts.has(span.start),
@@ -90,9 +92,7 @@ fn describe_bytes(account: Account, stolen: [Span], family: Family) -> Text {
     "{aligned(size, total)}  {share.label}{if needs_mark { " (stolen)" } else { "" }}"
   })
 
-  if ledger.passed() < total {
-    rows.push("{aligned(total - ledger.passed(), total)}  never reached")
-  }
+  if passed < total { rows.push("{aligned(total - passed, total)}  never reached") }
 
   heirs = Set.of(account.opening.heirs(family).map(heir => family.label(heir))).keys()
   if not heirs.is_empty() {
