@@ -2,35 +2,27 @@
 // endings.
 import printf
 import ./family { Family }
-import ./ledger { Owner, ProgramId, Span }
-import ./lines
+import ./findings { Findings, Share }
+import ./ledger { ProgramId }
+import ./lines { Line }
 import ./meter { Account }
 import ./opening { Theft }
 
 // A thief may run once for each line, with different arguments every time.
 const commands_shown = 3
 
-fn doubtful_spans(account: Account) -> List<Span> {
-  account.opening.ledger.spans.filter(span => span.owner is :uncertain(_))
-}
-
 // The paragraphs about one file position.
 pub fn describe(account: Account, family: Family) -> List<Text> {
-  thefts = account.opening.thefts(family)
-  var paragraphs = List<Text>()
-  for _, own_thefts in thefts.group_by(theft => family.label(theft.thief)) {
-    paragraphs.push(describe_thief(own_thefts, family))
-  }
-
-  stolen = thefts.map(theft => theft.span)
-  paragraphs.append(list_lines("Lines probably lost", account.contents, stolen))
-  paragraphs.append(list_lines("Lines in doubt", account.contents, doubtful_spans(account)))
-  paragraphs.push(describe_bytes(account, stolen, family))
+  found = findings.of(account, family)
+  var paragraphs = found.thieves.map((name, thefts) => describe_thief(name, thefts, family))
+  paragraphs.append(list_lines("Lines probably lost", found.lost, account.contents))
+  paragraphs.append(list_lines("Lines in doubt", found.in_doubt, account.contents))
+  paragraphs.push(describe_bytes(found, account.contents.size))
   paragraphs
 }
 
-// `thefts` are all by programs with one name, and there's at least one.
-fn describe_thief(thefts: [Theft], family: Family) -> Text {
+// `thefts` are all by programs with this name, and there's at least one.
+fn describe_thief(name: Str, thefts: [Theft], family: Family) -> Text {
   first = thefts[0]
   bytes = thefts.sum(theft => theft.span.size()).with_noun("byte", "bytes")
   commands = Set.of(thefts.map(theft => family.get(theft.thief).command)).keys()
@@ -40,7 +32,7 @@ fn describe_thief(thefts: [Theft], family: Family) -> Text {
 
   rows.push("Started by: {lineage(first.thief, family)}")
   rows.push(advice(first.descriptor))
-  paragraph("Likely thief: {family.label(first.thief)}", rows)
+  paragraph("Likely thief: {name}", rows)
 }
 
 fn lineage(program: ProgramId, family: Family) -> Text {
@@ -55,11 +47,8 @@ fn advice(descriptor: Int) -> Text {
   }
 }
 
-// Returns no paragraph if the spans have no lines.
-fn list_lines(title: Str, contents: [u8], spans: [Span]) -> List<Text> {
-  proved require ledger.are_in_order(spans)
-
-  found = lines.touched_by(contents, spans)
+// Returns no paragraph if there are no lines.
+fn list_lines(title: Str, found: [Line], contents: [u8]) -> List<Text> {
   last = found.last() else return []
   rows = found.map(line => {
     remark = if line.is_whole { "" } else { "  (part of it)" }
@@ -69,51 +58,25 @@ fn list_lines(title: Str, contents: [u8], spans: [Span]) -> List<Text> {
   [paragraph("{title} ({found.size} of {lines.count(contents)}):", rows)]
 }
 
-// Whose bytes a row counts. A loop and its thief may have one name.
-data Share { label: Text, is_stolen: Bool }
-
-// The rows add up to the size of the list.
-fn describe_bytes(account: Account, stolen: [Span], family: Family) -> Text {
-  passed = account.opening.ledger.passed()
-  total = account.contents.size
-  stolen_starts = Set.of(stolen.map(span => span.start))
-  var shares = Map<Share, Int>()
-  for span in account.opening.ledger.spans {
-    share = Share {
-      label: owner_label(span.owner, family),
-      is_stolen: stolen_starts.has(span.start),
-    }
-
-    shares.get_or_insert(share, 0) += span.size()
+fn describe_bytes(found: Findings, total: Int) -> Text {
+  var rows = found.shares.map((share, size) => "{aligned(size, total)}  {label(share, found)}")
+  if not found.heirs.is_empty() {
+    rows.push("Read on after the script's last read, so maybe on purpose: {found.heirs.join(", ")}")
   }
 
-  var rows = shares.map((share, size) => {
-    needs_mark = share.is_stolen and shares.has(Share { ..share, is_stolen: false })
-    "{aligned(size, total)}  {share.label}{if needs_mark { " (stolen)" } else { "" }}"
-  })
-
-  if passed < total { rows.push("{aligned(total - passed, total)}  never reached") }
-
-  heirs = Set.of(account.opening.heirs(family).map(heir => family.label(heir))).keys()
-  if not heirs.is_empty() {
-    rows.push("Read on after the script's last read, so maybe on purpose: {heirs.join(", ")}")
-  }
-
-  holders = account.opening.holders.keys().filter(holder => not family.launchers.has(holder))
-  labels = Set.of(holders.map(holder => family.label(holder))).keys()
-  takers = Set.of(shares.map((share, _) => share.label))
-  bystanders = labels.filter(label => not takers.has(label))
-  if not bystanders.is_empty() {
-    rows.push("Held the list, but weren't seen to take any: {bystanders.join(", ")}")
+  if not found.bystanders.is_empty() {
+    rows.push("Held the list, but weren't seen to take any: {found.bystanders.join(", ")}")
   }
 
   paragraph("Where the list's {total.with_noun("byte", "bytes")} went:", rows)
 }
 
-fn owner_label(owner: Owner, family: Family) -> Text {
-  match owner {
-    :reader(program) => family.label(program)
+fn label(share: Share, found: Findings) -> Text {
+  match share {
+    :stolen(name) if found.shares.has(:taken(name)) => "{name} (stolen)"
+    :stolen(name) | :taken(name) => name
     :uncertain(doubt) => "uncertain: {doubt.explanation}"
+    :unreached => "never reached"
   }
 }
 
