@@ -144,6 +144,13 @@ pub spec fn Family.is_lone_command(self, id: ProgramId) -> Bool {
 
 // What a report calls the program.
 pub fn Family.label(self, id: ProgramId) -> Text {
+  claim @is_called(id, result)
+
   program = @get(id)
   if program.is_fork { "a subshell of {program.name}" } else { program.name }
+}
+
+pub spec fn Family.is_called(self, id: ProgramId, name: Str) -> Bool {
+  @programs.get(Int(id)) is some(program)
+    and name == if program.is_fork { "a subshell of " + program.name } else { program.name }
 }

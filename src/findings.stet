@@ -18,18 +18,95 @@ pub data Findings {
 }
 
 pub fn of(account: Account, family: Family) -> Findings {
+  // Whoever is named stole the bytes that it's charged with, and every thief is named.
+  claim every name, thefts in result.thieves {
+    thefts.size > 0 and every theft in thefts {
+      account.opening.ledger.spans.has(theft.span)
+        and account.opening.is_stolen(theft.span, family)
+        and is_taken_by(theft.span, name, family)
+    }
+  }
+
+  claim every span in account.opening.ledger.spans {
+    if account.opening.is_stolen(span, family) {
+      any _, thefts in result.thieves {
+        any theft in thefts { theft.span == span }
+      }
+    }
+  }
+
+  // A line is called lost just if a thief took some of it.
+  claim every line in result.lost {
+    any byte in 0..account.contents.size {
+      was_stolen(byte, account.opening, family)
+        and lines.number_at(account.contents, byte) == line.number
+    }
+  }
+
+  claim every byte in 0..account.contents.size {
+    if was_stolen(byte, account.opening, family) {
+      any line in result.lost { line.number == lines.number_at(account.contents, byte) }
+    }
+  }
+
+  // A line is in doubt just if some of it is uncertain.
+  claim every line in result.in_doubt {
+    any byte in 0..account.contents.size {
+      is_uncertain(byte, account.opening) and lines.number_at(account.contents, byte) == line.number
+    }
+  }
+
+  claim every byte in 0..account.contents.size {
+    if is_uncertain(byte, account.opening) {
+      any line in result.in_doubt { line.number == lines.number_at(account.contents, byte) }
+    }
+  }
+
   thefts = account.opening.thefts(family)
   stolen = thefts.map(theft => theft.span)
+  prove every span in stolen {
+    account.opening.ledger.spans.has(span) and account.opening.is_stolen(span, family)
+  }
+
+  prove every byte in 0..account.contents.size {
+    lines.is_covered(stolen, byte) == was_stolen(byte, account.opening, family)
+  }
+
   doubtful = account.opening.ledger.spans.filter(span => span.owner is :uncertain(_))
   shares = shares_of(account, stolen, family)
   Findings {
-    thieves: thefts.group_by(theft => family.label(theft.thief)),
+    thieves: by_name(thefts, family),
     lost: lines.touched_by(account.contents, stolen),
     in_doubt: lines.touched_by(account.contents, doubtful),
     shares,
     heirs: Set.of(account.opening.heirs(family).map(heir => family.label(heir))).keys(),
     bystanders: bystanders_of(account.opening, shares, family),
   }
+}
+
+spec fn is_taken_by(span: Span, name: Str, family: Family) -> Bool {
+  span.owner is :reader(reader) and family.is_called(reader, name)
+}
+
+spec fn was_stolen(byte: Int, opening: Opening, family: Family) -> Bool {
+  any span in opening.ledger.spans { span.covers(byte) and opening.is_stolen(span, family) }
+}
+
+spec fn is_uncertain(byte: Int, opening: Opening) -> Bool {
+  any span in opening.ledger.spans { span.covers(byte) and span.owner is :uncertain(_) }
+}
+
+fn by_name(thefts: [Theft], family: Family) -> Map<Text, List<Theft>> {
+  claim every name, group in result {
+    group.size > 0
+      and every theft in group { thefts.has(theft) and family.is_called(theft.thief, name) }
+  }
+
+  claim every theft in thefts {
+    any _, group in result { group.has(theft) }
+  }
+
+  thefts.group_by(theft => family.label(theft.thief))
 }
 
 fn shares_of(account: Account, stolen: [Span], family: Family) -> Map<Share, Int> {
