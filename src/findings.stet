@@ -18,6 +18,8 @@ pub data Findings {
 }
 
 pub fn of(account: Account, family: Family) -> Findings {
+  proved require account.opening.ledger.passed() <= account.contents.size
+
   // Whoever is named stole the bytes that it's charged with, and every thief is named.
   claim every name, thefts in result.thieves {
     thefts.size > 0 and every theft in thefts {
@@ -62,6 +64,12 @@ pub fn of(account: Account, family: Family) -> Findings {
     }
   }
 
+  // The rows add up to the list's size, and each has all the bytes of its kind and no others.
+  claim result.shares.values().sum() == account.contents.size
+  claim every share: Share {
+    (result.shares.get(share) else 0) == size_of(share, account, family)
+  }
+
   thefts = account.opening.thefts(family)
   stolen = thefts.map(theft => theft.span)
   prove every span in stolen {
@@ -96,6 +104,26 @@ spec fn is_uncertain(byte: Int, opening: Opening) -> Bool {
   any span in opening.ledger.spans { span.covers(byte) and span.owner is :uncertain(_) }
 }
 
+spec fn size_of(share: Share, account: Account, family: Family) -> Int {
+  if share is :unreached {
+    return account.contents.size - account.opening.ledger.passed()
+  }
+
+  account.opening.ledger.spans.sum(span => bytes_in(share, span, account.opening, family))
+}
+
+// How many of the span's bytes belong in a row.
+spec fn bytes_in(share: Share, span: Span, opening: Opening, family: Family) -> Int {
+  belongs = match share {
+    :stolen(name) => is_taken_by(span, name, family) and opening.is_stolen(span, family)
+    :taken(name) => is_taken_by(span, name, family) and not opening.is_stolen(span, family)
+    :uncertain(doubt) => span.owner == :uncertain(doubt)
+    :unreached => false
+  }
+
+  if belongs { span.end - span.start } else { 0 }
+}
+
 fn by_name(thefts: [Theft], family: Family) -> Map<Text, List<Theft>> {
   claim every name, group in result {
     group.size > 0
@@ -110,13 +138,38 @@ fn by_name(thefts: [Theft], family: Family) -> Map<Text, List<Theft>> {
 }
 
 fn shares_of(account: Account, stolen: [Span], family: Family) -> Map<Share, Int> {
+  proved require account.opening.ledger.passed() <= account.contents.size
+  proved require every span in stolen { account.opening.ledger.spans.has(span) }
+  proved require every span in account.opening.ledger.spans {
+    stolen.has(span) == account.opening.is_stolen(span, family)
+  }
+
+  claim result.values().sum() == account.contents.size
+  claim every share: Share {
+    (result.get(share) else 0) == size_of(share, account, family)
+  }
+
+  spans = account.opening.ledger.spans
   stolen_starts = Set.of(stolen.map(span => span.start))
   var shares = Map<Share, Int>()
-  for span in account.opening.ledger.spans {
+  for at, span in spans {
+    invariant shares.values().sum() == ledger.end_of(spans[..at]) and not shares.has(:unreached)
+    invariant every row: Share {
+      (shares.get(row) else 0)
+        == spans[..at].sum(done => bytes_in(row, done, account.opening, family))
+    }
+
+    prove every other in spans { other.start != span.start or other == span }
+    prove stolen_starts.has(span.start) == account.opening.is_stolen(span, family)
     share: Share = match span.owner {
       :reader(program) if stolen_starts.has(span.start) => :stolen(family.label(program))
       :reader(program) => :taken(family.label(program))
       :uncertain(doubt) => :uncertain(doubt)
+    }
+
+    prove every row: Share {
+      bytes_in(row, span, account.opening, family)
+        == if row == share { span.end - span.start } else { 0 }
     }
 
     shares.get_or_insert(share, 0) += span.size()

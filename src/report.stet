@@ -13,6 +13,8 @@ const commands_shown = 3
 
 // The paragraphs about one file position.
 pub fn describe(account: Account, family: Family) -> List<Text> {
+  proved require account.opening.ledger.passed() <= account.contents.size
+
   found = findings.of(account, family)
   var paragraphs = found.thieves.map((name, thefts) => describe_thief(name, thefts, family))
   paragraphs.append(list_lines("Lines probably lost", found.lost, account.contents))
