@@ -17,6 +17,7 @@
 - One run of a script appears once in "Started by", even if it replaces itself with a shell, as in `exec bash "$0"`.
 - The steps that only launched a script aren't in "Started by", or among those that held the list. They're what its #! line runs until the script's file is first read, such as `env` or a pyenv shim and its helpers. A command that's written out, as in `timeout 60 ./send.sh`, is listed.
 - A script that replaces itself with a command that's given the script's own file, as in `exec perl -x "$0"`, isn't listed among those that held the list, unless that's a plain command.
+- If some of an opening's bytes are uncertain, nobody who tried to read it is listed among those that only held it.
 - A link is called by its own name, and not its target's.
 - For an all-clear, the script that was given is the first command, with any steps that launch it. In `timeout 60 ./monthly.sh`, that's `timeout`. A program has started another command if it or a subshell of it ran one, with or without `exec`. A subshell alone isn't one, and a seek isn't a try at reading.
 - Bytes that a reader seeks back over, just after it took them, are given back, as with bash and `head`. Any other bytes that the position moves back over are uncertain.

@@ -1,6 +1,6 @@
 // Works out what the report says about one file position. report.stet only words it.
 import ./family { Family }
-import ./ledger { Doubt, Span }
+import ./ledger { Doubt, ProgramId, Span }
 import ./lines { Line }
 import ./meter { Account }
 import ./opening { Opening, Theft }
@@ -70,6 +70,11 @@ pub fn of(account: Account, family: Family) -> Findings {
     (result.shares.get(share) else 0) == size_of(share, account, family)
   }
 
+  // A holder is listed as only holding the list just if nothing with its name may have taken any.
+  claim every name: Text {
+    result.bystanders.has(name) == has_only_held(name, account.opening, family)
+  }
+
   thefts = account.opening.thefts(family)
   stolen = thefts.map(theft => theft.span)
   prove every span in stolen {
@@ -81,14 +86,13 @@ pub fn of(account: Account, family: Family) -> Findings {
   }
 
   doubtful = account.opening.ledger.spans.filter(span => span.owner is :uncertain(_))
-  shares = shares_of(account, stolen, family)
   Findings {
     thieves: by_name(thefts, family),
     lost: lines.touched_by(account.contents, stolen),
     in_doubt: lines.touched_by(account.contents, doubtful),
-    shares,
-    heirs: Set.of(account.opening.heirs(family).map(heir => family.label(heir))).keys(),
-    bystanders: bystanders_of(account.opening, shares, family),
+    shares: shares_of(account, stolen, family),
+    heirs: names_of(account.opening.heirs(family), family).keys(),
+    bystanders: bystanders_of(account.opening, family),
   }
 }
 
@@ -122,6 +126,21 @@ spec fn bytes_in(share: Share, span: Span, opening: Opening, family: Family) -> 
   }
 
   if belongs { span.end - span.start } else { 0 }
+}
+
+// Whether a program with this name has bytes, or tried to read and may have had uncertain ones.
+spec fn may_have_taken(name: Str, opening: Opening, family: Family) -> Bool {
+  any span in opening.ledger.spans {
+    is_taken_by(span, name, family)
+      or (span.owner is :uncertain(_)
+        and any reader: ProgramId { opening.has_read(reader) and family.is_called(reader, name) })
+  }
+}
+
+spec fn has_only_held(name: Str, opening: Opening, family: Family) -> Bool {
+  not may_have_taken(name, opening, family) and any holder in opening.holders {
+    family.is_called(holder, name) and not family.launchers.has(holder)
+  }
 }
 
 fn by_name(thefts: [Theft], family: Family) -> Map<Text, List<Theft>> {
@@ -180,8 +199,52 @@ fn shares_of(account: Account, stolen: [Span], family: Family) -> Map<Share, Int
   shares
 }
 
-fn bystanders_of(opening: Opening, shares: Map<Share, Int>, family: Family) -> List<Text> {
+fn bystanders_of(opening: Opening, family: Family) -> List<Text> {
+  claim every name: Text { result.has(name) == has_only_held(name, opening, family) }
+
+  takers = takers_of(opening, family)
   holders = opening.holders.keys().filter(holder => not family.launchers.has(holder))
-  names = Set.of(holders.map(holder => family.label(holder))).keys()
-  names.filter(name => not (shares.has(:taken(name)) or shares.has(:stolen(name))))
+  prove every id: ProgramId {
+    holders.has(id) == (opening.holders.has(id) and not family.launchers.has(id))
+  }
+
+  names_of(holders, family).keys().filter(name => not takers.has(name))
+}
+
+// Uncertain bytes may be those of anyone who tried to read.
+fn takers_of(opening: Opening, family: Family) -> Set<Text> {
+  claim every name: Text { result.has(name) == may_have_taken(name, opening, family) }
+
+  var takers = opening.ledger.spans.filter_map(span => {
+    :reader(reader) = span.owner else return none
+    reader
+  })
+
+  prove every span in opening.ledger.spans {
+    if span.owner is :reader(id) { takers.has(id) }
+  }
+
+  prove every id in takers {
+    any span in opening.ledger.spans { span.owner == :reader(id) }
+  }
+
+  if opening.has_doubt() { takers.append(opening.readers()) }
+  names_of(takers, family)
+}
+
+fn names_of(programs: [ProgramId], family: Family) -> Set<Text> {
+  claim every name: Text {
+    result.has(name) == any id in programs { family.is_called(id, name) }
+  }
+
+  var names = Set<Text>()
+  for at, program in programs {
+    invariant every name: Text {
+      names.has(name) == any id in programs[..at] { family.is_called(id, name) }
+    }
+
+    names.add(family.label(program))
+  }
+
+  names
 }

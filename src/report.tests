@@ -57,6 +57,17 @@ test "a command that read on after the loop's last read is pointed out, but not 
   expect not described("a\nb\n", ["sort"], [(1, 4)]).contains("on purpose")
 }
 
+test "a reader whose bytes are uncertain isn't listed as only holding the list" {
+  // The bytes are its own until the script moves back over them, or were never confirmed.
+  reads: List<(Int, Size)> = each([(0, 2), (1, 4), (0, 0)], [(0, 2), (1, 2), (-1, 4)])
+  text = described("a\nb\n", ["confirm.sh", "sleep"], reads)
+  expect text.ends_with("weren't seen to take any: sleep")
+}
+
+test "a command that found nothing left only held the list" {
+  expect described("a\n", ["cat"], [(0, 2), (1, 2), (0, 2)]).ends_with("to take any: cat")
+}
+
 test "a line or a name can't control the terminal" {
   text = described(concat([[0x1b, 0xff], "[2J\tx\n"]), ["c\rat"], [(1, 8), (0, 8)])
   expect text.contains("Likely thief: c�at") and text.contains("1  ��[2J x\n")

@@ -76,6 +76,11 @@ check "a rewind" 3 list sh -c '{ read -r a; perl -e "sysseek STDIN, 0, 0"; read 
 says 'uncertain: the position was moved back'
 never_says 'Likely thief'
 
+check "a rewind over a script's line" 3 list sh -c \
+  '{ read -r a; ./confirm.sh; read -r b; perl -e "sysseek STDIN, 0, 0"; } < list'
+says 'to take any: perl'
+never_says confirm.sh
+
 check "a pipe" 3 list sh -c 'cat list | while read -r line; do cat; done'
 says 'A pipe has no file position'
 
