@@ -61,6 +61,10 @@ fn investigate(options: Options) -> Trace {
 }
 
 fn run(options: Options) -> u8 {
+  // The exit code is 0 just for an all-clear, and 1 just for a thief.
+  claim (result == 0) == (last summary.verdict returned :clear)
+  claim (result == 1) == (last summary.verdict returned :thief)
+
   trace = investigate(options) catch e {
     warn("{e}")
     return 2

@@ -101,6 +101,12 @@ pub fn Opening.has_doubt(self) -> Bool { @ledger.spans.any(span => span.owner is
 
 // Returns the program that had this opening to itself: nobody else used it or inherited it.
 pub fn Opening.sole_user(self) -> ProgramId? {
+  // Such an opening gets one line in the report, which mustn't hide a theft or a doubt.
+  claim if result is some(user) {
+    every span in @ledger.spans { span.owner == :reader(user) }
+      and every family: Family { not @has_theft(family) }
+  }
+
   [user] = @users.keys() else return none
   if @holders.all(holder => holder == user) and not @has_doubt() { user } else { none }
 }

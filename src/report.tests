@@ -117,3 +117,68 @@ fn byte_rows(text: Str) -> List<(Int, Text)> {
     (try size.to_int(), copy try label)
   })
 }
+
+type Member = Int where 0 <= it <= 4
+
+// The script runs send.sh and head. send.sh runs cat, and a subshell. Everyone holds the list.
+const parents: List<Int?> = [none, 0, 0, 1, 1]
+const members: List<Text> = ["monthly.sh", "send.sh", "head", "cat", "a subshell of send.sh"]
+
+fn is_below(member: Int, other: Int) -> Bool {
+  parents[member] is some(parent) and (parent == other or is_below(parent, other))
+}
+
+test "the printed thieves, lost lines and holders agree with a byte-by-byte model" (
+  turns: List<(Member, Length)>,
+) {
+  var family = Family.new(), opening = Opening.new()
+  for member, parent in parents {
+    opening.note_holder(match parent {
+      some(above) if members[member].starts_with("a subshell") => family.add_fork(ProgramId(above))
+      else => family.add_exec(parent.map(above => ProgramId(above)), members[member], "job")
+    })
+  }
+
+  var takers = List<Int>(), stolen = List<Bool>()
+  for index, (reader, length) in turns {
+    // A reader's unbroken stretch is judged by its first byte.
+    is_stolen = if takers.last() == reader {
+      stolen[stolen.size - 1]
+    } else {
+      turns[index..].any(turn => is_below(reader, turn.0))
+    }
+
+    takers.grow_by(length, reader)
+    stolen.grow_by(length, is_stolen)
+    opening.note_read(ProgramId(reader), 0)
+    opening.move_to(takers.size, :reader(ProgramId(reader)))
+  }
+
+  // Every line has two bytes.
+  var thieves = Map<Text, Int>(), lost = Set<Int>()
+  for byte, taker in takers {
+    if stolen[byte] {
+      thieves.increment(members[taker])
+      lost.add(byte / 2 + 1)
+    }
+  }
+
+  paragraphs = describe(Account(opening, "x\n".repeat(takers.size / 2 + 1).bytes), family)
+  named = paragraphs.filter_map(text => copy try text.strip_prefix("Likely thief: "))
+  expect named.map(text => copy text.cut_text(" byte").0)
+    == thieves.map((name, size) => "{name}\n  It took {size.with_commas()}")
+
+  listed = paragraphs.filter(text => text.starts_with("Lines probably lost"))
+  expect listed.flat_map(text => text.lines()[1..].map(row => copy row.trim()))
+    == lost.map(number => {
+      is_whole = stolen[2 * number - 2] and stolen.get(2 * number - 1) == true
+      "{number}  x{if is_whole { "" } else { "  (part of it)" }}"
+    })
+
+  var holders = List<Text>()
+  for member, name in members {
+    if not takers.has(member) { holders.push(name) }
+  }
+
+  expect (paragraphs.join("\n").cut_text("to take any: ").1 else "") == holders.join(", ")
+}

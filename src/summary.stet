@@ -1,4 +1,6 @@
 // Gives the verdict on a whole run, and puts its report together.
+import ./family { Family }
+import ./meter { Account }
 import ./report { paragraph }
 import ./tracer { Trace }
 
@@ -47,9 +49,19 @@ pub fn verdict(trace: Trace) -> Verdict {
 }
 
 pub fn write(trace: Trace) -> Text {
+  // Each opening that has a theft or an uncertain byte is described in full.
+  claim every account in trace.accounts {
+    not (account.opening.has_theft(trace.family) or account.opening.has_doubt())
+      or is_described(account, trace.family)
+  }
+
   outcome = verdict(trace)
   var paragraphs: List<Text> = [outcome.headline], loners = Map<Text, Tally>(), shared_count = 0
-  for account in trace.accounts {
+  for at, account in trace.accounts {
+    invariant every done in trace.accounts[..at] {
+      done.opening.sole_user() is not none or is_described(done, trace.family)
+    }
+
     if account.opening.sole_user() is some(user) {
       edit tally = loners.get_or_insert(trace.family.label(user), Tally {})
       tally.openings += 1
@@ -74,6 +86,12 @@ pub fn write(trace: Trace) -> Text {
   })
 
   paragraphs.join("\n\n")
+}
+
+spec fn is_described(account: Account, family: Family) -> Bool {
+  any report.describe(given, relatives) returned _ {
+    identical(given, account) and identical(relatives, family)
+  }
 }
 
 data Tally { openings: Int = 0, bytes: Int = 0 }

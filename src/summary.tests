@@ -1,6 +1,4 @@
-import ./family { Family }
 import ./ledger { ProgramId }
-import ./meter { Account }
 import ./opening { Opening }
 
 type Story = healthy | robbed | unexplained
