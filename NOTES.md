@@ -19,7 +19,7 @@
 - A script that replaces itself with a command that's given the script's own file, as in `exec perl -x "$0"`, isn't listed among those that held the list, unless that's a plain command.
 - If some of an opening's bytes are uncertain, nobody who tried to read it is listed among those that only held it.
 - A link is called by its own name, and not its target's.
-- For an all-clear, the script that was given is the first command, with any steps that launch it. In `timeout 60 ./monthly.sh`, that's `timeout`. A program has started another command if it or a subshell of it ran one, with or without `exec`. A subshell alone isn't one, and a seek isn't a try at reading.
+- For an all-clear, the script that was given is the first command, with any steps that launch it. In `timeout 60 ./monthly.sh`, that's `timeout`. A program has started another command if it or a subshell of it ran one, with or without `exec`. A subshell alone isn't one, and a seek isn't a try at reading. A plain command or a fork of one never counts as a loop, even if it starts a helper, as `sort --compress-program` does.
 - Bytes that a reader seeks back over, just after it took them, are given back, as with bash and `head`. Any other bytes that the position moves back over are uncertain.
 - Seeking forward takes bytes, as reading does. Linux's counter leaves out seeks and splices, so those are confirmed by the call's result. Asking where the position is takes nothing.
 - A command that reads after the loop's last read isn't a thief, as in `{ read header; sort; } < list`, or when the loop breaks off. The report points it out.

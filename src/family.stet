@@ -6,11 +6,17 @@ import ./ledger { ProgramId }
 //
 // One run of a script can take several programs, as when env starts its interpreter. They all have
 // the script's name, and `run` is the first of them.
-pub data Program { name: Text, command: Text, is_fork: Bool, parent: ProgramId?, run: ProgramId }
+pub data Program {
+  name: Text,
+  command: Text,
+  is_fork: Bool,
+  is_plain: Bool,  // whether it's a command such as cat, or a fork of one
+  parent: ProgramId?,
+  run: ProgramId,
+}
 
 pub type Family {
   programs: List<Program> = [],
-  is_script_given: Bool = true,                    // as opposed to a plain command, such as cat
   pub readonly launchers: Set<ProgramId> = Set(),  // those that only helped to launch a script
 }
   // A parent is older than its child, so nobody is above itself.
@@ -25,10 +31,16 @@ pub fn Family.new() -> Family { Family {} }
 pub fn Family.get(self, id: ProgramId) -> read Program { @programs[Int(id)] }
 
 // Records that `parent` was replaced by another program, or with none, that the script started.
-pub fn Family.add_exec(edit self, parent: ProgramId?, name: Str, command: Str) -> ProgramId {
+pub fn Family.add_exec(
+  edit self,
+  parent: ProgramId?,
+  name: Str,
+  command: Str,
+  is_plain: Bool = false,
+) -> ProgramId {
   claim @has_added(result, parent, to: old self)
 
-  @add(Program { name, command, is_fork: false, parent, run: ProgramId(@programs.size) })
+  @add(Program { name, command, is_fork: false, is_plain, parent, run: ProgramId(@programs.size) })
 }
 
 // Records that `parent` was replaced by the next program in the same run of its script.
@@ -59,9 +71,6 @@ spec fn Family.has_added(self, id: ProgramId, parent: ProgramId?, to: Family) ->
     and added.parent == parent
     and @programs == to.programs + [added]
 }
-
-// Records that what we were given to run is no script.
-pub fn Family.note_no_script(edit self) { @is_script_given = false }
 
 pub fn Family.note_launcher(edit self, id: ProgramId) { @launchers.add(id) }
 
@@ -112,17 +121,21 @@ pub fn Family.starters(self, id: ProgramId) -> List<ProgramId> {
 }
 
 // The programs that we take for a loop if they read the list: the script that was given, the
-// subshells, and those that started another command.
+// subshells, and those that started another command. A plain command is never one.
 pub fn Family.likely_loops(self) -> Set<ProgramId> {
-  claim every id in result { not @is_lone_command(id) }
+  claim every id in result { not @is_lone_command(id) and not @is_plain_command(id) }
+  claim every id: ProgramId {
+    if @is_script_or_subshell(id) { result.has(id) }
+  }
 
   var found = Set<ProgramId>()
   for index, program in @programs {
     id = ProgramId(index)
-    if program.is_fork or (program.run == first_program and @is_script_given) { found.add(id) }
+    if program.is_fork or program.run == first_program { found.add(id) }
     if program.run == id and program.parent is some(parent) { found.add(@original_of(parent)) }
   }
 
+  found.retain(id => not @get(id).is_plain)
   found
 }
 
@@ -138,8 +151,19 @@ fn Family.original_of(self, id: ProgramId) -> ProgramId {
 // A command such as the cat in `cat list | …`: it isn't the given script, and it started nothing.
 pub spec fn Family.is_lone_command(self, id: ProgramId) -> Bool {
   not @get(id).is_fork
-    and (@get(id).run != first_program or not @is_script_given)
+    and (@get(id).run != first_program or @get(id).is_plain)
     and not @programs.any(program => program.parent == id)
+}
+
+pub spec fn Family.is_plain_command(self, id: ProgramId) -> Bool {
+  @programs.get(Int(id)) is some(program) and program.is_plain
+}
+
+// The script that was given, or a subshell of any script.
+pub spec fn Family.is_script_or_subshell(self, id: ProgramId) -> Bool {
+  @programs.get(Int(id)) is some(program)
+    and not program.is_plain
+    and (program.is_fork or program.run == first_program)
 }
 
 // What a report calls the program.

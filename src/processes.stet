@@ -47,7 +47,6 @@ pub fn Processes.note_exec(
   started: Command,
 ) -> ProgramId {
   parent = @program_of(task)
-  if parent is none and started.is_plain() { @family.note_no_script() }
   @forget(former_task)
   program = @add_program(parent, started)
   @running[task] = program
@@ -72,7 +71,8 @@ fn Processes.add_program(edit self, parent: ProgramId?, started: Command) -> Pro
     }
   }
 
-  @note_script(@family.add_exec(parent, started.name, started.line()), started)
+  program = @family.add_exec(parent, started.name, started.line(), started.is_plain())
+  @note_script(program, started)
 }
 
 fn Processes.note_script(edit self, program: ProgramId, started: Command) -> ProgramId {

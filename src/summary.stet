@@ -28,9 +28,20 @@ pub fn verdict(trace: Trace) -> Verdict {
   // Nor is one given if only commands that can't be the loop read the list.
   claim if result is :clear {
     any account in trace.accounts {
-      any reader in account.opening.readers() { not trace.family.is_lone_command(reader) }
+      any reader in account.opening.readers() {
+        not trace.family.is_lone_command(reader) and not trace.family.is_plain_command(reader)
+      }
     }
   }
+
+  // A run that was cut short gets none. Otherwise a loop that lost nothing does.
+  claim if result is :clear { not trace.was_stopped }
+  claim result is :clear | :thief
+    or trace.was_stopped
+    or trace.accounts.any(account => account.opening.has_doubt())
+    or every account in trace.accounts {
+      every reader in account.opening.readers() { not trace.family.is_script_or_subshell(reader) }
+    }
 
   if trace.accounts.any(account => not account.opening.thefts(trace.family).is_empty()) {
     :thief

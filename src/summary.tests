@@ -45,18 +45,28 @@ test "every opening is in the report" (stories: List<Story>) {
 }
 
 type Choice = Int where 0 <= it <= 5
-type Action = fork(Choice) | exec(Choice) | step(Choice) | read(Choice) | seek(Choice)
+type Action = fork(Choice) | exec(Choice, Bool) | step(Choice) | read(Choice) | seek(Choice)
 
 // What the ticket's rule asks about a program. `origin` is itself, or what it's a subshell of.
-data Role { origin: Int, is_given: Bool, has_started: Bool = false, has_read: Bool = false }
+data Role {
+  origin: Int,
+  is_given: Bool,
+  is_plain: Bool,
+  has_started: Bool = false,
+  has_read: Bool = false,
+}
 
-test "a quiet run is clear just when a likely loop tried to read" (actions: List<Action>) {
-  var trace = trace_of([]), roles: List<Role> = [Role { origin: 0, is_given: true }]
+test "a quiet run is clear just when a likely loop tried to read" (
+  is_plain_given: Bool,
+  actions: List<Action>,
+) {
+  var trace = trace_of([])
+  var roles: List<Role> = [Role { origin: 0, is_given: true, is_plain: is_plain_given }]
   trace.family = Family.new()
-  _ = trace.family.add_exec(none, "monthly.sh", "sh monthly.sh")
+  _ = trace.family.add_exec(none, "monthly.sh", "sh monthly.sh", is_plain_given)
   for action in actions {
     index = match action {
-      :fork(choice) | :exec(choice) | :step(choice) | :read(choice) | :seek(choice) =>
+      :fork(choice) | :exec(choice, _) | :step(choice) | :read(choice) | :seek(choice) =>
         choice % roles.size
     }
 
@@ -65,16 +75,16 @@ test "a quiet run is clear just when a likely loop tried to read" (actions: List
     match action {
       :fork(_) => {
         _ = trace.family.add_fork(id)
-        roles.push(Role { origin: roles[index].origin, is_given: roles[index].is_given })
+        roles.push(Role { ..roles[index], has_started: false, has_read: false })
       }
-      :exec(_) => {
-        _ = trace.family.add_exec(id, "job", "job")
+      :exec(_, is_plain) => {
+        _ = trace.family.add_exec(id, "job", "job", is_plain)
         roles[roles[index].origin].has_started = true
-        roles.push(Role { origin: roles.size, is_given: false })
+        roles.push(Role { origin: roles.size, is_given: false, is_plain })
       }
       :step(_) => {
         _ = trace.family.add_step(id, "bash job")
-        roles.push(Role { origin: roles.size, is_given: roles[index].is_given })
+        roles.push(Role { ..roles[index], origin: roles.size, has_started: false, has_read: false })
       }
       :read(_) => {
         opening.note_read(id, 0)
@@ -92,7 +102,9 @@ test "a quiet run is clear just when a likely loop tried to read" (actions: List
   }
 
   for index, role in roles {
-    if role.has_read and (role.is_given or role.origin != index or role.has_started) {
+    if role.has_read
+        and not role.is_plain
+        and (role.is_given or role.origin != index or role.has_started) {
       expected = "No thief shared the list's file position."
     }
   }

@@ -65,5 +65,13 @@ check "cat as the script" 3 list cat list
 cannot_tell cat
 check "sort as the script" 3 --stdin list sort
 cannot_tell sort
+
+# Nor is it a loop if it starts a helper, as sort does to compress what it can't hold.
+seq 5000 > long
+check "a plain command with a helper" 3 long sh -c '
+  sort -S 16k --compress-program=gzip long > todo
+  while read -r line; do cat > /dev/null; done < todo'
+says 'no loop was seen'
+
 cp quiet.sh sort
 check "a script called sort" 0 list ./sort
