@@ -32,13 +32,22 @@ pub fn TestCopy.counterpart(self, path: Str) -> Text? {
 // file there. A script that's named by its full path may find its other files from that.
 pub fn TestCopy.redirect(self, word: Str) -> Text {
   if not word.starts_with("/") { return word }
+  @counterpart(resolve_existing_part(word)) else word
+}
 
-  // An argument that can't be resolved may not be a path at all.
-  resolved = io.real_path(as_path(word)) catch _ {
-    full_path(word) catch _ { return word }
+// Resolves as much of a full path as it can. The rest may be new, or may not be a path at all.
+fn resolve_existing_part(path: Str) -> Text {
+  var end = path.size
+  while end > 0 {
+    resolved = io.real_path(as_path(path[..end])) catch _ {
+      end = path[..end].find_last('/') else 0
+      continue
+    }
+
+    return if end == path.size { resolved } else { child_of(resolved, path[end + 1..]) }
   }
 
-  @counterpart(resolved) else word
+  path
 }
 
 // Returns the rest of `path`, from its slash on, if it's `folder` or is inside it.

@@ -34,7 +34,10 @@ test "an argument is redirected by where it leads, and not by how it's spelled" 
   expect made.redirect(each("/shop/list", "/shop/../shop/list", "/tmp/alias/list"))
     == "/tmp/t/copy/shop/list"
   expect made.redirect("/shop/new") == "/tmp/t/copy/shop/new"
-  word = each("/shop/../pid", "list", "/^INV/d", "")
+  expect made.redirect(each("/shop/new/deep/file", "/tmp/alias/new/deep/file"))
+    == "/tmp/t/copy/shop/new/deep/file"
+  expect made.redirect("/shop/new/") == "/tmp/t/copy/shop/new/"
+  word = each("/shop/../pid", "/shop2/new/file", "list", "/^INV/d", "/", "")
   expect made.redirect(word) == word
 }
 

@@ -31,6 +31,10 @@ for script in ./wreck.sh "$PWD/wreck.sh"; do
   [ -z "$(ls -A "$TMPDIR")" ] || fail "the copy was left behind"
 done
 
+check "an argument in a new folder" 3 list sh -c 'mkdir -p "$0"' "$PWD/reports/march"
+says 'exited with 0'
+[ ! -e reports ] || fail "the real folder was changed"
+
 check "PWD names the copy" 3 list printenv PWD
 logs "$TMPDIR/"
 
