@@ -110,7 +110,14 @@ fn TestCopy.copy_link(edit self, from: Str, to: Str) fails io.Error {
   }
 }
 
-fn is_device(path: Str) -> Bool { path.cut_last('/').0 is "/dev" | "/dev/fd" }
+// Whether it's a device, or one of the script's own descriptors. /dev also has real files and
+// folders, such as /dev/shm.
+fn is_device(path: Str) -> Bool {
+  if path is "/dev/stdin" | "/dev/stdout" | "/dev/stderr" | "/dev/fd" { return true }
+  if path.strip_prefix("/dev/fd/") is some(number) { return number.parse_digits(10) is not none }
+  path.cut_last('/').0 == "/dev"
+    and io.stat(as_path(path))?.kind is :char_device | :block_device | :socket
+}
 
 fn make_link(target: Str, at: Str) {
   (parent, some(name)) = at.cut_last('/') else panic("a full path has a slash")

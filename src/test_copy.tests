@@ -66,6 +66,75 @@ test "a link above the folder, in a circle or to nothing outside it is left out"
   expect io.list_names(as_path(made.folder())) == ["list"]
 }
 
+table Place | path: Str {
+  shop      | "/home/shop"
+  due       | "/home/shop/due"
+  sibling   | "/home/shop2"
+  share     | "/share"
+  inner     | "/share/inner"
+  memory    | "/dev/shm"
+}
+
+const link_names = ["a", "b"]
+
+const destinations = [
+  "/home/shop", "/home/shop/due", "/home/shop/file", "/home/shop2", "/home", "/", "/share",
+  "/share/inner", "/share/inner/file", "/share/a", "/missing", ".", "..", "../..", "../shop2", "a",
+  "b", "a/b", "a/..", "file", "new", "/dev", "/dev/", "/dev/..", "/dev/shm", "/dev/fd/..",
+  "/dev/null",
+]
+
+type Destination = Int where 0 <= it < destinations.size
+type Links = List<(Place, Bool, Destination)> where it.size <= 8
+
+// Writes to every file that can be reached from `folder` by that many names, and to new ones.
+fn overwrite_all(folder: Str, depth: Int) fails io.Error {
+  write("{folder}/new", "changed")
+  for name in io.list_names(as_path(folder)) {
+    path = child_of(folder, name)
+    match io.stat(as_path(path))?.kind else :file {
+      :char_device => {}
+      :folder => if depth > 1 { overwrite_all(path, depth - 1) }
+      else => io.open_to_write(as_path(path)).write_at(0, "changed")
+    }
+  }
+}
+
+// The name and the text of everything outside the temporary folder.
+fn real_files(scratch: Str) -> List<(Text, Text)> {
+  entries =
+    io.walk(as_path("/"), _ => true).filter(entry => below(scratch, "/{entry.name}") is none)
+  entries.map(
+    entry => (entry.name, if entry.stat.kind is :file { text_at("/{entry.name}") } else { "" })
+  )
+}
+
+fn expect_nothing_real_changes(links: [(Place, Str, Str)], scratch: Str) {
+  for folder in [scratch, "/dev/fd"] { io.make_folders(as_path(folder)) }
+  for place in Place.all { write("{place.path}/file", "real") }
+  for (place, name, destination) in links {
+    io.remove(as_path("{place.path}/{name}"))
+    make_link(destination, at: "{place.path}/{name}")
+  }
+
+  before = real_files(scratch)
+  made = make("/home/shop", scratch)
+  overwrite_all(made.folder(), 4)
+  expect text_at("{made.folder()}/due/file") == "changed"
+  expect real_files(scratch) == before
+}
+
+test "wherever a link leads, writing all over the copy changes nothing real" {
+  expect_nothing_real_changes([(:shop, "a", each(destinations))], each("/tmp/t", "/home/shop/t"))
+}
+
+test "nor does it with links that lead through each other" (links: Links, is_scratch_inside: Bool) {
+  expect_nothing_real_changes(
+    links.map(((place, is_second, to)) => (place, link_names[Int(is_second)], destinations[to])),
+    if is_scratch_inside { "/home/shop/t" } else { "/tmp/t" },
+  )
+}
+
 test "a full disk fails the copy" {
   write("/shop/list", "one")
   Fs.free_bytes = 0

@@ -38,6 +38,15 @@ says 'exited with 0'
 check "PWD names the copy" 3 list printenv PWD
 logs "$TMPDIR/"
 
+ln -s /dev/stderr log
+check "a link to a descriptor" 3 list sh -c 'test "$(readlink log)" = /dev/stderr'
+says 'exited with 0'
+
+ln -s /dev/.. top
+check "a link that only passes through /dev" 3 list sh -c "touch 'top$PWD/new'"
+[ ! -e new ] || fail "the real folder was changed"
+logs "left out of the test copy: $PWD/top"
+
 ln -s .. up
 check "a link that can't be copied" 3 list true
 logs "left out of the test copy: $PWD/up"
