@@ -32,6 +32,13 @@ ListOutside is Shown {
 }
 
 fn investigate(options: Options) -> Trace {
+  // The script starts in a copy that was made in full, and is given the copy's list.
+  claim before tracer.run(job) {
+    any test_copy.make(_, scratch) returned _ {
+      test_copy.is_inside(scratch, job.folder) and test_copy.is_inside(scratch, job.list.copied)
+    }
+  }
+
   _ = file_details.open_regular_file(options.list.path())
   folder = io.real_path(".")
   real_list = test_copy.full_path(options.list.text())

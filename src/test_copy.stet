@@ -8,23 +8,49 @@ import unix { FileControl }
 data Root { real: Text, copied: Text }
 
 pub type TestCopy {
-  scratch: Text,      // the temporary folder, which may be inside the one that's copied
-  roots: List<Root>,  // the working folder, and then what its links lead to
+  pub readonly scratch: Text,  // the temporary folder, which may be inside the one that's copied
+  roots: List<Root>,           // the working folder, and then what its links lead to
   pub readonly left_out: List<Text> = [],
+}
+  claim @roots.size > 0 and every root in @roots { is_inside(@scratch, root.copied) }
+
+// Whether `path` is spelled as something inside `folder`.
+pub spec fn is_inside(folder: Str, path: Str) -> Bool {
+  (folder.trim_suffix("/") + "/").is_prefix_of(path)
 }
 
 // Copies `original` into `scratch`, which are full paths. The copy keeps the folder's name.
 pub fn make(original: Str, scratch: Str) -> TestCopy {
+  claim if succeeds { result.scratch == scratch }
+
+  // These four only write inside `scratch`, and no link leads out of it, except to a device.
+  claim never uses files except [
+    files.read,
+    TestCopy.add_folder,
+    TestCopy.add_file,
+    TestCopy.add_pipe,
+    TestCopy.add_link,
+  ]
+  claim before TestCopy.add_link(made, target, _) {
+    is_inside(made.scratch, target) or is_device(target) returned true
+  }
+
   root = Root { real: original, copied: child_of(scratch, "copy{original}") }
   var test_copy = TestCopy { scratch, roots: [root] }
   test_copy.copy_folder(root.real, root.copied)
   test_copy
 }
 
-pub fn TestCopy.folder(self) -> Str { @roots[0].copied }
+pub fn TestCopy.folder(self) -> Str {
+  claim is_inside(@scratch, result)
+
+  @roots[0].copied
+}
 
 // Where the file at `path` is in the copy, if it's in a place that was copied.
 pub fn TestCopy.counterpart(self, path: Str) -> Text? {
+  claim if result is some(copied) { is_inside(@scratch, copied) }
+
   @roots.filter_map(root => below(root.real, path).map(rest => root.copied + rest)).first()
 }
 
@@ -70,7 +96,10 @@ pub fn open(path: Str) -> io.File { io.open(as_path(path)) }
 fn as_path(text: Str) -> Path { system.any_path(text) }
 
 fn TestCopy.copy_folder(edit self, from: Str, to: Str) fails io.Error {
-  io.make_folders(as_path(to), durable: false)
+  proved require is_inside(@scratch, to)
+  claim @scratch == old @scratch
+
+  @add_folder(to)
   for name in io.list_names(as_path(from)) {
     source = child_of(from, name)
     if source == @scratch { continue }
@@ -81,27 +110,33 @@ fn TestCopy.copy_folder(edit self, from: Str, to: Str) fails io.Error {
 }
 
 fn TestCopy.copy_entry(edit self, from: Str, to: Str) fails io.Error {
+  proved require is_inside(@scratch, to)
+  claim @scratch == old @scratch
+
   stat = io.stat_no_follow(as_path(from)) else fail io.error(as_path(from), :missing)
   match stat.kind {
     :folder => @copy_folder(from, to)
-    :file => file_details.copy_with_times(as_path(from), as_path(to), durable: false)
+    :file => @add_file(from, at: to)
     :link => @copy_link(from, to)
-    :pipe => file_details.make_pipe(as_path(to), 0o600)
+    :pipe => @add_pipe(to)
     else => @left_out.push(from)
   }
 }
 
 // A link mustn't lead back to a real file, so what it leads to is copied too.
 fn TestCopy.copy_link(edit self, from: Str, to: Str) fails io.Error {
+  proved require is_inside(@scratch, to)
+  claim @scratch == old @scratch
+
   written = system.decode_file_name(file_details.link_target(as_path(from)))
-  if is_device(written) { return make_link(written, at: to) }
+  if is_device(written) { return @add_link(written, at: to) }
 
   target = io.real_path(as_path(from)) catch io.Error { reason: :invalid | :not_folder, .. } {
     return @left_out.push(from)
   }
 
   if @counterpart(target) is some(copied) {
-    make_link(copied, at: to)
+    @add_link(copied, at: to)
   } else if below(target, @roots[0].real) is not none {
     @left_out.push(from)  // Following a link to a folder above ours could copy the whole disk.
   } else {
@@ -117,6 +152,30 @@ fn is_device(path: Str) -> Bool {
   if path.strip_prefix("/dev/fd/") is some(number) { return number.parse_digits(10) is not none }
   path.cut_last('/').0 == "/dev"
     and io.stat(as_path(path))?.kind is :char_device | :block_device | :socket
+}
+
+fn TestCopy.add_folder(self, at: Str) {
+  proved require is_inside(@scratch, at)
+
+  io.make_folders(as_path(at), durable: false)
+}
+
+fn TestCopy.add_file(self, from: Str, at: Str) {
+  proved require is_inside(@scratch, at)
+
+  file_details.copy_with_times(as_path(from), as_path(at), durable: false)
+}
+
+fn TestCopy.add_pipe(self, at: Str) {
+  proved require is_inside(@scratch, at)
+
+  file_details.make_pipe(as_path(at), 0o600)
+}
+
+fn TestCopy.add_link(self, target: Str, at: Str) {
+  proved require is_inside(@scratch, at)
+
+  make_link(target, at)
 }
 
 fn make_link(target: Str, at: Str) {
