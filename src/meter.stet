@@ -98,6 +98,15 @@ fn Meter.admit_waiting(edit self) {
 }
 
 fn Meter.start(edit self, call: Call) {
+  // Each try at reading counts as its caller coming back for more, and nothing else does.
+  claim before Opening.note_read(_, program, _) {
+    program == call.program and call.kind is :read | :send | :splice
+  }
+
+  claim if succeeds and call.kind is :read | :send | :splice {
+    every span in @opening.ledger.spans { @opening.has_read_after(call.program, span) }
+  }
+
   @catch_up()
   if call.kind is :seek | :tell {
     @opening.note_seek(call.program, call.descriptor)

@@ -97,7 +97,11 @@ pub fn Opening.readers(self) -> List<ProgramId> {
   @users.keys().filter(user => @users.get(user)?.last_read_step is not none)
 }
 
-pub fn Opening.has_doubt(self) -> Bool { @ledger.spans.any(span => span.owner is :uncertain(_)) }
+pub fn Opening.has_doubt(self) -> Bool {
+  claim result == not every span in @ledger.spans { span.owner is :reader(_) }
+
+  @ledger.spans.any(span => span.owner is :uncertain(_))
+}
 
 // Returns the program that had this opening to itself: nobody else used it or inherited it.
 pub fn Opening.sole_user(self) -> ProgramId? {
