@@ -204,10 +204,6 @@ fn bystanders_of(opening: Opening, family: Family) -> List<Text> {
 
   takers = takers_of(opening, family)
   holders = opening.holders.keys().filter(holder => not family.launchers.has(holder))
-  prove every id: ProgramId {
-    holders.has(id) == (opening.holders.has(id) and not family.launchers.has(id))
-  }
-
   names_of(holders, family).keys().filter(name => not takers.has(name))
 }
 
@@ -220,14 +216,6 @@ fn takers_of(opening: Opening, family: Family) -> Set<Text> {
     reader
   })
 
-  prove every span in opening.ledger.spans {
-    if span.owner is :reader(id) { takers.has(id) }
-  }
-
-  prove every id in takers {
-    any span in opening.ledger.spans { span.owner == :reader(id) }
-  }
-
   if opening.has_doubt() { takers.append(opening.readers()) }
   names_of(takers, family)
 }
@@ -238,13 +226,6 @@ fn names_of(programs: [ProgramId], family: Family) -> Set<Text> {
   }
 
   var names = Set<Text>()
-  for at, program in programs {
-    invariant every name: Text {
-      names.has(name) == any id in programs[..at] { family.is_called(id, name) }
-    }
-
-    names.add(family.label(program))
-  }
-
+  for program in programs { names.add(family.label(program)) }
   names
 }

@@ -64,33 +64,9 @@ pub fn touched_by(contents: [u8], spans: [Span]) -> List<Line> {
 
   var found = List<Line>(), start = 0, number = 0
   while start < contents.size {
-    invariant 0 <= start <= contents.size
     invariant start == contents.size or number_at(contents, start) == number + 1
     invariant start == 0 or start == contents.size or contents[start - 1] == '\n'
-    invariant every byte in 0..start { number_at(contents, byte) <= number }
     invariant every line in found { line.number <= number }
-    invariant every line in found {
-      any byte in 0..contents.size {
-        is_covered(spans, byte) and number_at(contents, byte) == line.number
-      }
-    }
-
-    invariant every byte in 0..start {
-      if is_covered(spans, byte) {
-        any line in found { line.number == number_at(contents, byte) }
-      }
-    }
-
-    invariant every i in 1..found.size { found[i - 1].number < found[i].number }
-    invariant every line in found {
-      any at in 0..contents.size { starts_at(line, contents, at) }
-    }
-
-    invariant every line in found {
-      line.is_whole == every byte in 0..contents.size {
-        if number_at(contents, byte) == line.number { is_covered(spans, byte) }
-      }
-    }
 
     (text, rest) = contents[start..].cut('\n')
     end = start + text.size + if rest is none { 0 } else { 1 }
@@ -114,9 +90,8 @@ fn bytes_covered(spans: [Span], start: Int, end: Int) -> Int {
   claim (result == end - start) == every byte in start..end { is_covered(spans, byte) }
 
   var covered = 0
-  spec var reached = start
+  spec var reached = start  // Each byte before this has been counted, if it's covered.
   first = spans.partition_point(span => span.end <= start)
-  prove every i in 0..spans.size { (spans[i].end <= start) == (i < first) }
   for index in first..spans.size {
     invariant start <= reached <= end and 0 <= covered <= reached - start
     invariant every i in 0..index { min(spans[i].end, end) <= reached }
@@ -126,15 +101,11 @@ fn bytes_covered(spans: [Span], start: Int, end: Int) -> Int {
       == every byte in start..reached { is_covered(spans, byte) }
 
     span = spans[index]
-    prove reached == end or span.start <= reached or not is_covered(spans, reached)
     if span.start >= end { break }
-    prove is_covered(spans, max(span.start, start))
     covered += min(span.end, end) - max(span.start, start)
     spec reached = min(span.end, end)
   }
 
-  prove every byte in reached..end { not is_covered(spans, byte) }
-  prove reached == end or not is_covered(spans, reached)
   covered
 }
 

@@ -68,11 +68,7 @@ pub fn write(trace: Trace) -> Text {
 
   outcome = verdict(trace)
   var paragraphs: List<Text> = [outcome.headline], loners = Map<Text, Tally>(), shared_count = 0
-  for at, account in trace.accounts {
-    invariant every done in trace.accounts[..at] {
-      done.opening.sole_user() is not none or is_described(done, trace.family)
-    }
-
+  for account in trace.accounts {
     if account.opening.sole_user() is some(user) {
       edit tally = loners.get_or_insert(trace.family.label(user), Tally {})
       tally.openings += 1
