@@ -150,8 +150,9 @@ fn Family.original_of(self, id: ProgramId) -> ProgramId {
 
 // A command such as the cat in `cat list | …`: it isn't the given script, and it started nothing.
 pub spec fn Family.is_lone_command(self, id: ProgramId) -> Bool {
-  not @get(id).is_fork
-    and (@get(id).run != first_program or @get(id).is_plain)
+  command = @programs.get(Int(id)) else return true
+  not command.is_fork
+    and (command.run != first_program or command.is_plain)
     and not @programs.any(program => program.parent == id)
 }
 
