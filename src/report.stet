@@ -17,9 +17,10 @@ pub fn describe(account: Account, family: Family) -> List<Text> {
 
   found = findings.of(account, family)
   var paragraphs = found.thieves.map((name, thefts) => describe_thief(name, thefts, family))
-  paragraphs.append(list_lines("Lines probably lost", found.lost, account.contents))
-  paragraphs.append(list_lines("Lines in doubt", found.in_doubt, account.contents))
-  paragraphs.push(describe_bytes(found, account.contents.size))
+  table_of_bytes = describe_bytes(found, account.contents.size)
+  paragraphs.append(list_lines("Lines probably lost", take found.lost, account.contents))
+  paragraphs.append(list_lines("Lines in doubt", take found.in_doubt, account.contents))
+  paragraphs.push(table_of_bytes)
   paragraphs
 }
 
@@ -49,15 +50,18 @@ fn advice(descriptor: Int) -> Text {
   }
 }
 
-// Returns no paragraph if there are no lines.
-fn list_lines(title: Str, found: [Line], contents: [u8]) -> List<Text> {
-  last = found.last() else return []
-  rows = found.map(line => {
+// Returns no paragraph if there are no lines. There may be millions, so each is freed once it's
+// worded.
+fn list_lines(title: Str, take found: List<Line>, contents: [u8]) -> List<Text> {
+  widest = found.last()?.number else return []
+  heading = "{title} ({found.size} of {lines.count(contents)}):"
+  var rows = List<Text>()
+  for line in take found {
     remark = if line.is_whole { "" } else { "  (part of it)" }
-    "{aligned(line.number, last.number)}  {line.text.utf8_lossy().replace("\t", " ")}{remark}"
-  })
+    rows.push("{aligned(line.number, widest)}  {line.text.utf8_lossy().replace("\t", " ")}{remark}")
+  }
 
-  [paragraph("{title} ({found.size} of {lines.count(contents)}):", rows)]
+  [paragraph(heading, rows)]
 }
 
 fn describe_bytes(found: Findings, total: Int) -> Text {
