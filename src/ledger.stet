@@ -84,7 +84,9 @@ pub fn Ledger.move_to(edit self, to: Size, mover: Owner, step: Int) {
     every span in @spans { span.end <= to or span.owner == :uncertain(:rewound) }
   }
 
-  claim every earlier in old @spans { earlier.end <= @passed() or earlier.owner == mover }
+  claim every earlier in old @spans {
+    earlier.end <= @passed() or (earlier.owner == mover and mover is :reader(_))
+  }
 
   // A span keeps the step at which it began.
   claim every i, span in @spans { span.step == step or span.step == (old @spans).get(i)?.step }

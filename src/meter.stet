@@ -126,6 +126,11 @@ fn Meter.start(edit self, call: Call) {
 }
 
 fn Meter.finish(edit self, running: Running, returned: Int?) {
+  // What the evidence says is what's recorded.
+  claim if succeeds {
+    last evidence.owner_of_jump returned owner and Opening.move_to(mover: owner) called
+  }
+
   after = @measure()
   measured = Evidence {
     kind: running.call.kind,

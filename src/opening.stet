@@ -67,6 +67,7 @@ pub fn Opening.move_to(edit self, position: Size, mover: Owner) {
   }
 
   claim @ledger.position == position and identical(self, Opening { ..old self, ledger: @ledger })
+  claim before Ledger.move_to(_, to, owner, _) { to == position and owner == mover }
 
   @ledger.move_to(position, mover, @step)
 }

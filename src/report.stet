@@ -14,6 +14,9 @@ const commands_shown = 3
 // The paragraphs about one file position.
 pub fn describe(account: Account, family: Family) -> List<Text> {
   proved require account.opening.ledger.passed() <= account.contents.size
+  claim any findings.of(given, relatives) returned _ {
+    identical(given, account) and identical(relatives, family)
+  }
 
   found = findings.of(account, family)
   var paragraphs = found.thieves.map((name, thefts) => describe_thief(name, thefts, family))
