@@ -44,22 +44,32 @@ A program is called by its whole file name, without its folder. A script is call
 In "Where the list's bytes went", stolen bytes never share a row with other bytes. If one name has both kinds, the stolen ones are marked, as in `12  bash (stolen)`.
 
 ## When it can't tell
-An all-clear needs the list to have been read, or tried, by the script that you gave, by a subshell, or by a program that started another command. Otherwise the report begins "Can't tell: no loop was seen reading the list", and the exit code is 3. That's what you get for `cat list | while …`, since a pipe has no file position, and for a loop over a sorted copy. A common plain command, such as `cat` or `sort`, doesn't count as a script even if you give it as one.
+An all-clear needs the list to have been read, or tried, by the script that you gave, by a subshell, or by a program that started another command. Otherwise the report begins "Can't tell: no loop was seen reading the list", and the exit code is 3. That's what you get for `cat list | while …`, since a pipe has no file position, and for a loop over a sorted copy. A common plain command, such as `cat` or `sort`, never counts, even if you give it as the script or it starts a helper.
 
 The rule is a guess: a script that reads the list itself and also loops over a pipe may still be called clear.
 
 ## How it works
 It stops each of the script's processes at every system call, with ptrace. The kernel's `kcmp` says which descriptors share a position. Around each read, the jump in that position is compared with the growth of the reader's counter in /proc, and if they differ, the bytes are uncertain. A reader is a thief if a process above it came back for more input afterward. src/linux.c makes the system calls that Stet lacks, and is trusted.
 
-Tracing costs about as much as strace does. A loop that read 20,000 short lines in dash took 5 s. Reporting ten million lost lines took 4 s and 1.2 GB.
+Tracing costs about as much as strace does. A loop that read 20,000 short lines in dash took 3 s. Reporting ten million lost lines took under 2 s and 1.1 GB.
 
 ## What's proved
-- In the account of a position, each byte that was passed has exactly one owner: a reader, or "uncertain".
-- A read's jump goes to its caller exactly when no other call overlapped it and the caller's counter grew by the same amount. Taking those measurements is only tested.
-- Whoever is found to be a thief is the account's reader of at least one byte, and recording that a process holds the list changes nobody's bytes. That every thief is found is only tested.
-- A descriptor is matched to a position that's already tracked only if the kernel said that they're the same opening. Passing each call on to that position's account is only tested.
-- The verdict is never "no thief" while a byte is uncertain.
-- Nor is it "no thief" if the only recorded readers are commands that the script started, and that started nothing themselves. Recording who started whom, and that a healthy loop is called clear, are only tested.
+The proofs are about what's recorded: which calls were made, what was measured around them, who started whom, and each program's name. Making that record is only tested. The rules' numbers are those in NOTES.md.
+
+- **Separate openings (rule 1).** A call is only passed to a position's account if the kernel said that it shares that position. It's left out of the open accounts, or given a new one, only if the kernel said no for each of them. Recognizing the list's file, and closing an account when nobody holds it, are only tested.
+- **Every byte (rule 2).** Each byte that was passed has exactly one owner: a reader, or "uncertain". A byte keeps its owner unless the position moves back over it, and then it's uncertain, or is given back by the reader that took it. An account ends no earlier than its last measured position, or the end of the list.
+- **Whose jump it was.** A jump only goes to the program whose call has just ended. It does so exactly when no other call was marked as overlapping, and the jump matches a read's counter, a splice's result or a seek's new position. Asking for the position never counts. Reading the counters is only tested.
+- **Thieves (rule 3).** Bytes are stolen if a reader took them, and a program above it then came back for more. Every such theft is found, once, with a victim that's above the thief and came back. The report's thieves are just the takers of those bytes. Recording that a process holds the list changes nobody's bytes.
+- **Lost lines (rule 4).** The lost lines are just those with a stolen byte, and the lines in doubt are just those with an uncertain one.
+- **The test copy (part of rule 5).** Every path at which the copy makes something begins with the temporary folder. So do the script's working folder and list, and the target of every link, unless that was judged to be a device. This is about how the paths are spelled. Where they really lead, judging devices, and redirecting arguments are only tested.
+- **Holders (rule 6).** A recorded holder is listed as only holding an opening unless it was a launcher, or something with its name has bytes there, or tried to read and may have had uncertain ones. Nobody else is listed.
+- **The table of bytes (rule 7).** Its rows add up to the list's size. Each has just one name's stolen bytes, one name's other bytes, one kind of uncertain bytes, or those that were never reached.
+- **The verdict (rule 8).** It's "thief" exactly when some opening has a theft. It's never "no thief" if a byte is uncertain, the run was cut short, or the only readers are plain commands, or commands that the script started and that started nothing. With no theft, doubt or stop, it is "no thief" if the given script or a subshell read the list. A run's exit code is 0 only for "no thief", and 1 only for "thief". Telling which commands are plain, and clearing a loop because it started a command, are only tested.
+
+For thieves, lines, holders and the table, the proofs stop at the report's rows, in src/findings.stet. They're worked out for every opening that has a theft or a doubt. Wording and printing them is only tested.
+
+## What's checked at run time
+The limits in package.stet keep the tool's own writes inside `$TMPDIR` and /tmp. They don't limit the script or the C. A check also stops the tool if bytes would go to a program that made no call on the list, or a program's parent is unknown.
 
 ## What's only tested
-The tracing and all of the C, the programs' names, turning bytes into lines, the report's wording, and the test copy. The accounts, the lines, the table of bytes and the rule for an all-clear are compared with simple models on generated input. The scripts in test/ run real loops in sh and bash, with threads, racing readers, private processes and signals, and launch scripts in 15 ways. It has only been run on x86-64.
+The tracing and all of the C, the programs' names, the report's wording, and that the copy is complete. The accounts, the lines, the printed thieves, holders and table, and the rule for an all-clear are compared with simple models on generated input. On generated tangles of links, writing all over the copy changes no real file. The scripts in test/ run real loops in sh and bash, with threads, racing readers, private processes and signals, and launch scripts in 15 ways. It has only been run on x86-64.
