@@ -51,6 +51,11 @@ check "a loop in a subshell" 1 list sh -c \
   'exec < list; while read -r line; do echo "saw $line"; cat > /dev/null; done | sort'
 blames cat
 
+check "a loop that gets each line from a subshell" 1 list bash -c '
+  next() { read -r line && echo "$line"; }
+  while line=$(next); do echo "saw $line"; cat > /dev/null; done < list'
+blames cat
+
 printf 'while read -r line; do echo "saw $line"; head -n 1; done\n' > filter.sh
 check "the list on standard input" 1 --stdin list timeout 60 bash filter.sh
 blames head
