@@ -94,6 +94,15 @@ pub spec fn Family.is_above(self, above: ProgramId, id: ProgramId) -> Bool {
   parent == above or @is_above(above, parent)
 }
 
+// Whether `victim` loses what `taker` reads first. It's above the taker, or else it's part of a run
+// that started the taker, as a subshell of the script is. A run's other parts share its reading.
+pub spec fn Family.can_rob(self, taker: ProgramId, victim: ProgramId) -> Bool {
+  @is_above(victim, taker)
+    or (@run_of(victim) is some(run) and @is_above(run, taker) and @run_of(taker) != run)
+}
+
+pub spec fn Family.run_of(self, id: ProgramId) -> ProgramId? { @programs.get(Int(id))?.run }
+
 // The programs that led to this one, nearest first.
 pub fn Family.ancestors(self, id: ProgramId) -> List<ProgramId> {
   claim every other: ProgramId { result.has(other) == @is_above(other, id) }

@@ -80,10 +80,10 @@ pub spec fn Opening.has_read_after(self, program: ProgramId, span: Span) -> Bool
   @last_read(program) is some(step) and span.step < step
 }
 
-// What a theft is: a reader took the span, and then a program above it came back for more.
+// What a theft is: a reader took the span, and then whatever started it came back for more.
 pub spec fn Opening.is_stolen(self, span: Span, family: Family) -> Bool {
   span.owner is :reader(taker) and any victim: ProgramId {
-    family.is_above(victim, taker) and @has_read_after(victim, span)
+    family.can_rob(taker, victim) and @has_read_after(victim, span)
   }
 }
 
@@ -128,7 +128,7 @@ fn Opening.theft_of(self, span: Span, family: Family) -> Theft? {
   claim if result is some(theft) {
     theft.span == span
       and span.owner == :reader(theft.thief)
-      and family.is_above(theft.victim, theft.thief)
+      and family.can_rob(theft.thief, theft.victim)
       and @has_read_after(theft.victim, span)
   }
 
@@ -156,9 +156,9 @@ pub fn Opening.thefts(self, family: Family) -> List<Theft> {
       and theft.span.start < theft.span.end
   }
 
-  // Its victim is above it, and came back for more.
+  // Its victim started it, or is part of a run that did, and came back for more.
   claim every theft in result {
-    family.is_above(theft.victim, theft.thief) and @has_read_after(theft.victim, theft.span)
+    family.can_rob(theft.thief, theft.victim) and @has_read_after(theft.victim, theft.span)
   }
 
   // Every theft is found, and only once.

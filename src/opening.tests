@@ -37,11 +37,11 @@ test "a thief may strike before the loop has read anything" {
 test "a subshell can be the thief, or the loop" {
   expect thefts_after([(script, 5), (subshell, 9), (script, 30)]) == [(subshell, script, 5, 9)]
   expect thefts_after([(script, 5), (subshell, 30), (subshell, 30)]) == []
+  expect thefts_after([(script, 5), (ssh, 9), (subshell, 30)]) == [(ssh, subshell, 5, 9)]
 }
 
 test "input that was handed on wasn't stolen" {
   expect thefts_after([(script, 5), (ssh, 30)]) == []
-  expect thefts_after([(script, 5), (ssh, 9), (subshell, 30)]) == []
 }
 
 test "a child that finds nothing left, or gives it all back, isn't a thief" {

@@ -128,6 +128,11 @@ fn is_below(member: Int, other: Int) -> Bool {
   parents[member] is some(parent) and (parent == other or is_below(parent, other))
 }
 
+// The subshell reads for send.sh, so cat can take its lines too.
+fn takes_from(member: Int, other: Int) -> Bool {
+  is_below(member, other) or (member, other) == (3, 4)
+}
+
 test "the printed thieves, lost lines and holders agree with a byte-by-byte model" (
   turns: List<(Member, Length)>,
 ) {
@@ -145,7 +150,7 @@ test "the printed thieves, lost lines and holders agree with a byte-by-byte mode
     is_stolen = if takers.last() == reader {
       stolen[stolen.size - 1]
     } else {
-      turns[index..].any(turn => is_below(reader, turn.0))
+      turns[index..].any(turn => takes_from(reader, turn.0))
     }
 
     takers.grow_by(length, reader)

@@ -47,6 +47,24 @@ for shell in sh bash; do
   loop 1 'cat > /dev/null; : > list'; blames cat
 done
 
+# However a script gets its lines, what a command takes from under it is lost. BODY is that command.
+for shape in \
+  'while read -r line; do echo "saw $line"; BODY; done | sort' \
+  'while line=$(read -r it && echo "$it"); do echo "saw $line"; BODY; done' \
+  'while (read -r line && echo "saw $line"); do (BODY; true); done' \
+  'BODY; while read -r line; do echo "saw $line"; done | sort' \
+  'read -r line || exit 0; echo "saw $line"; BODY; exec "$0"'; do
+  for shell in sh bash; do
+    for body in cat 'head -n 1' ./confirm.sh true; do
+      script filter.sh "#!/bin/$shell" "$(echo "$shape" | sed "s|BODY|$body > /dev/null|")"
+      thief=$(basename "${body%% *}") code=1
+      [ "$body" != true ] || thief='' code=0
+      check "$shell: $shape, with $body" "$code" --stdin list ./filter.sh
+      blames "$thief"
+    done
+  done
+done
+
 check "a loop in a subshell" 1 list sh -c \
   'exec < list; while read -r line; do echo "saw $line"; cat > /dev/null; done | sort'
 blames cat
