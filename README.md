@@ -49,7 +49,7 @@ An all-clear needs the list to have been read, or tried, by the script that you 
 The rule is a guess: a script that reads the list itself and also loops over a pipe may still be called clear.
 
 ## How it works
-It stops each of the script's processes at every system call, with ptrace. The kernel's `kcmp` says which descriptors share a position. Around each read, the jump in that position is compared with the growth of the reader's counter in /proc, and if they differ, the bytes are uncertain. A reader is a thief if a process above it came back for more input afterward. src/linux.c makes the system calls that Stet lacks, and is trusted.
+It stops each of the script's processes at every system call, with ptrace. The kernel's `kcmp` says which descriptors share a position. Around each read, the jump in that position is compared with the growth of the reader's counter in /proc, and if they differ, the bytes are uncertain. A reader is a thief if a program that started it came back for more input afterward, by itself or through a subshell. src/linux.c makes the system calls that Stet lacks, and is trusted.
 
 Tracing costs about as much as strace does. A loop that read 20,000 short lines in dash took 3 s. Reporting ten million lost lines took under 2 s and 1.1 GB.
 
@@ -59,7 +59,7 @@ The proofs are about what's recorded: which calls were made, what was measured a
 - **Separate openings (rule 1).** A call is only passed to a position's account if the kernel said that it shares that position. It's left out of the open accounts, or given a new one, only if the kernel said no for each of them. Recognizing the list's file, and closing an account when nobody holds it, are only tested.
 - **Every byte (rule 2).** Each byte that was passed has exactly one owner: a reader, or "uncertain". A byte keeps its owner unless the position moves back over it, and then it's uncertain, or is given back by the reader that took it. An account ends no earlier than its last measured position, or the end of the list.
 - **Whose jump it was.** A jump only goes to the program whose call has just ended. It does so exactly when no other call was marked as overlapping, and the jump matches a read's counter, a splice's result or a seek's new position. Asking for the position never counts. Reading the counters is only tested.
-- **Thieves (rule 3).** Bytes are stolen if a reader took them, and a program above it then came back for more. Every such theft is found, once, with a victim that's above the thief and came back. The report's thieves are just the takers of those bytes. Recording that a process holds the list changes nobody's bytes.
+- **Thieves (rule 3).** Bytes are stolen if a reader took them, and its victim then came back for more. A victim is a program above the reader, or a part of another run that started the reader, such as a subshell of the script. Every such theft is found, once, with such a victim. The report's thieves are just the takers of those bytes. Recording that a process holds the list changes nobody's bytes.
 - **Lost lines (rule 4).** The lost lines are just those with a stolen byte, and the lines in doubt are just those with an uncertain one.
 - **The test copy (part of rule 5).** Every path at which the copy makes something begins with the temporary folder. So do the script's working folder and list, and the target of every link, unless that was judged to be a device. This is about how the paths are spelled. Where they really lead, judging devices, and redirecting arguments are only tested.
 - **Holders (rule 6).** A recorded holder is listed as only holding an opening unless it was a launcher, or something with its name has bytes there, or tried to read and may have had uncertain ones. Nobody else is listed.

@@ -116,14 +116,43 @@ pub fn Opening.sole_user(self) -> ProgramId? {
   if @holders.all(holder => holder == user) and not @has_doubt() { user } else { none }
 }
 
-// Whether `program` tried to read after the span was taken, and so would have had its bytes.
-fn Opening.came_back_after(self, program: ProgramId, span: Span) -> Bool {
-  @users.get(program)?.last_read_step is some(step) and step > span.step
+// Whether `program` tried to read after `step`, and so would have had any bytes taken then.
+fn Opening.came_back_after(self, program: ProgramId, step: Int) -> Bool {
+  @users.get(program)?.last_read_step is some(latest) and latest > step
 }
 
-// Taking bytes is theft if a program above the taker came back for more. If none did, the input was
-// handed on, as in `{ read header; sort; } < list`.
-fn Opening.theft_of(self, span: Span, family: Family) -> Theft? {
+// For each run that tried to read, the part of it that did so last.
+fn Opening.last_readers(self, family: Family) -> Map<ProgramId, ProgramId> {
+  claim @are_last_readers(result, family)
+
+  var found = Map<ProgramId, ProgramId>()
+  for program, use in @users {
+    step = use.last_read_step else continue
+    run = family.get(program).run
+    if found.get(run) is some(other) and @came_back_after(other, step) { continue }
+    found[run] = program
+  }
+
+  found
+}
+
+spec fn Opening.are_last_readers(self, found: Map<ProgramId, ProgramId>, family: Family) -> Bool {
+  (every run, reader in found { family.run_of(reader) == run }) and every program, use in @users {
+    if use.last_read_step is some(step) and family.run_of(program) is some(run) {
+      found.get(run) is some(reader) and @last_read(reader) is some(latest) and latest >= step
+    }
+  }
+}
+
+// Taking bytes is theft if whatever started the taker came back for more. If nothing did, the input
+// was handed on, as in `{ read header; sort; } < list`.
+fn Opening.theft_of(
+  self,
+  span: Span,
+  family: Family,
+  last_readers: Map<ProgramId, ProgramId>,
+) -> Theft? {
+  proved require @are_last_readers(last_readers, family)
   claim (result is not none) == @is_stolen(span, family)
   claim if result is some(theft) {
     theft.span == span
@@ -133,17 +162,24 @@ fn Opening.theft_of(self, span: Span, family: Family) -> Theft? {
   }
 
   :reader(thief) = span.owner else return none
-  victim = try family.ancestors(thief).last_where(above => @came_back_after(above, span))
+  victims = family.ancestors(thief).filter_map(above => {
+    if @came_back_after(above, span.step) { return above }
+    part = try last_readers.get(above)
+    if above != family.get(thief).run and @came_back_after(part, span.step) { part } else { none }
+  })
+
+  victim = try victims.last()
   use = @users.get(thief) else panic("a reader is noted before it moves the position")
   Theft { span, thief, victim, descriptor: use.descriptor }
 }
 
 // The readers that took over from a program above them, which never came back for more.
 pub fn Opening.heirs(self, family: Family) -> List<ProgramId> {
+  last_readers = @last_readers(family)
   @ledger.spans.filter_map(span => {
     :reader(reader) = span.owner else return none
     took_over = family.ancestors(reader).any(above => @users.get(above)?.last_read_step is not none)
-    if took_over and @theft_of(span, family) is none { reader } else { none }
+    if took_over and @theft_of(span, family, last_readers) is none { reader } else { none }
   })
 }
 
@@ -168,5 +204,6 @@ pub fn Opening.thefts(self, family: Family) -> List<Theft> {
 
   claim ledger.are_in_order(result.map(theft => theft.span))
 
-  @ledger.spans.filter_map(span => @theft_of(span, family))
+  last_readers = @last_readers(family)
+  @ledger.spans.filter_map(span => @theft_of(span, family, last_readers))
 }
