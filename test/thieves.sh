@@ -86,6 +86,10 @@ check "another descriptor" 1 list sh -c \
 blames perl
 says 'it read descriptor 3'
 
+check "a command that reads a copy of its standard input, as ssh does" 1 list sh -c \
+  'while read -r line; do perl -e "open F, q(<&STDIN); @x = <F>"; done < list'
+says 'add </dev/null'
+
 for change in 'sort -r list > new; mv new list; name=list' 'mv list busy; name=busy'; do
   check "$change" 1 list sh -c "$change"'; while read -r line; do cat; done < $name'
   says '3  INV-3'
