@@ -27,6 +27,7 @@
 - A reader's unbroken stretch of bytes is judged as one. It's all stolen if the loop came back for more after it began.
 - A script comes back for more if a subshell of it does, as in `while line=$(next)`, or if it does so after `exec "$0"`.
 - A second `read` by the loop's own process isn't a theft, but one in a subshell is. If the loop reads through subshells too, neither is a thief. Otherwise the subshell is named, and its script may be listed as only holding the list.
+- The advice is about the descriptor by which the loop's command got the list, even if the thief reads a copy of it, as `ssh` does.
 - Calls on a shared position are made to take turns, which may change how a race comes out. Nobody waits behind a `splice` or `sendfile`, and what overlaps one is uncertain.
 - What a private or 32-bit process reads is uncertain. Under tracing, `sudo` gains no rights, and the script can't run a debugger of its own.
 - A thread that has unshared its descriptors is only followed on an opening that its process has too.

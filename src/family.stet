@@ -18,6 +18,7 @@ pub data Program {
 pub type Family {
   programs: List<Program> = [],
   pub readonly launchers: Set<ProgramId> = Set(),  // those that only helped to launch a script
+  inherited: Map<ProgramId, List<Int>> = Map(),    // the descriptors by which each got the list
 }
   // A parent is older than its child, so nobody is above itself.
   claim every index, program in @programs {
@@ -70,6 +71,17 @@ spec fn Family.has_added(self, id: ProgramId, parent: ProgramId?, to: Family) ->
     and @programs.last() is some(added)
     and added.parent == parent
     and @programs == to.programs + [added]
+}
+
+pub fn Family.note_inherited(edit self, id: ProgramId, take descriptors: List<Int>) {
+  if not descriptors.is_empty() { @inherited[id] = descriptors }
+}
+
+// The descriptors by which `victim` passed the list to the command that led to `thief`.
+pub fn Family.passed_on(self, victim: ProgramId, thief: ProgramId) -> List<Int> {
+  run = @get(victim).run
+  command = @ancestors(thief).last_where(above => Int(@get(above).run) > Int(run)) else thief
+  @inherited.get(command) else []
 }
 
 pub fn Family.note_launcher(edit self, id: ProgramId) { @launchers.add(id) }

@@ -45,10 +45,12 @@ pub fn Processes.note_exec(
   task: TaskId,
   former_task: TaskId,
   started: Command,
+  list_descriptors: [Int],
 ) -> ProgramId {
   parent = @program_of(task)
   @forget(former_task)
   program = @add_program(parent, started)
+  @family.note_inherited(program, list_descriptors)
   @running[task] = program
   program
 }

@@ -37,7 +37,7 @@ fn describe_thief(name: Str, thefts: [Theft], family: Family) -> Text {
   if commands.size > commands_shown { rows.push("… and {commands.size - commands_shown} more") }
 
   rows.push("Started by: {lineage(first.thief, family)}")
-  rows.push(advice(first.descriptor))
+  rows.push(advice(first, family))
   paragraph("Likely thief: {name}", rows)
 }
 
@@ -45,7 +45,16 @@ fn lineage(program: ProgramId, family: Family) -> Text {
   family.starters(program).map(id => family.label(id)).join(" > ")
 }
 
-fn advice(descriptor: Int) -> Text {
+// The user can only redirect the command in the loop. The thief may read a copy of what that was
+// given, as ssh does.
+fn advice(theft: Theft, family: Family) -> Text {
+  given = family.passed_on(theft.victim, theft.thief)
+  descriptor = if given.has(theft.descriptor) {
+    theft.descriptor
+  } else {
+    given.min() else theft.descriptor
+  }
+
   if descriptor == 0 {
     "Fix: add </dev/null to the command in the loop, or </dev/tty if it asks you something."
   } else {

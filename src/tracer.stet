@@ -2,7 +2,7 @@
 import io
 import system
 import tasks
-import ./command
+import ./command { Command }
 import ./family { Family }
 import ./linux { Ending, Event, Linux, TaskId }
 import ./meter { Account, Call }
@@ -106,15 +106,12 @@ fn Tracer.handle(edit self, event: Event) {
     }
     :executed(former_task) => {
       @watch.leave(task, none)  // The thread that had this id may have been in a call.
-      @watch.note_exec(task, @processes.note_exec(task, former_task, command.of(task)))
+      @note_exec(task, former_task, command.of(task))
       Linux.resume(task, 0)
     }
     :refused => {
       @watch.leave(task, none)
-      if command.after_refusal(task) is some(script) {
-        @watch.note_exec(task, @processes.note_exec(task, task, script))
-      }
-
+      if command.after_refusal(task) is some(script) { @note_exec(task, task, script) }
       Linux.resume(task, 0)
     }
     :signaled(signal) => Linux.resume(task, signal)
@@ -126,4 +123,9 @@ fn Tracer.handle(edit self, event: Event) {
       if task == @script and @ending is none { @ending = ending }
     }
   }
+}
+
+fn Tracer.note_exec(edit self, task: TaskId, former_task: TaskId, started: Command) {
+  program = @processes.note_exec(task, former_task, started, @watch.list_descriptors(task))
+  @watch.note_exec(task, program)
 }

@@ -56,6 +56,18 @@ pub fn Watch.note_exec(edit self, task: TaskId, program: ProgramId) {
   for index in @held_by(task) { @meters[index].note_holder(program) }
 }
 
+// The task's descriptors for the list, whether or not anybody has read through them yet.
+pub fn Watch.list_descriptors(self, task: TaskId) -> List<Int> {
+  Linux.descriptors(task).filter(descriptor => {
+    proc.file_of(task, descriptor) is some(file) and @is_list(file)
+  })
+}
+
+// The script may also have saved a new list under the old name.
+fn Watch.is_list(self, file: FileId) -> Bool {
+  @real_file == file or @copied_file == file or Linux.identify(@copied_path) == file
+}
+
 // Gives up each opening that the script has closed. Our descriptor would keep its locks alive.
 pub fn Watch.close_unused(edit self, tasks: Map<TaskId, ProgramId>) {
   var in_use = Set<Int>()
@@ -111,10 +123,7 @@ spec fn is_apart_from(meters: [Meter], task: TaskId, descriptor: Int) -> Bool {
 // Returns none unless the call is about the list.
 fn Watch.add_meter(edit self, call: Call, tasks: Map<TaskId, ProgramId>) -> Int? {
   file = try proc.file_of(call.task, call.descriptor)
-  is_real = @real_file == file
-
-  // The script may also have saved a new list under the old name.
-  if not (is_real or @copied_file == file or Linux.identify(@copied_path) == file) { return none }
+  if not @is_list(file) { return none }
 
   @close_unused(tasks)
   borrowed = try Linux.borrow((try proc.status(call.task)).process, call.descriptor)
@@ -125,7 +134,7 @@ fn Watch.add_meter(edit self, call: Call, tasks: Map<TaskId, ProgramId>) -> Int?
     return none
   }
 
-  if is_real { @has_seen_real_list = true }
+  if @real_file == file { @has_seen_real_list = true }
   @meters.push(Meter.new(borrowed))
   @meters.size - 1
 }
