@@ -35,6 +35,16 @@ check "an argument in a new folder" 3 list sh -c 'mkdir -p "$0"' "$PWD/reports/m
 says 'exited with 0'
 [ ! -e reports ] || fail "the real folder was changed"
 
+check "an argument that's a link" 3 list rm "$PWD/quiet"
+says 'exited with 0'
+[ -L quiet ] || fail "the real link was removed"
+
+check "a path in an option" 3 list sort --output="$PWD/list" /dev/null
+[ -s list ] || fail "the real list was emptied"
+
+check "a folder with its slash" 3 list sh -c 'test -f "${0}march"' "$PWD/due/"
+says 'exited with 0'
+
 check "PWD names the copy" 3 list printenv PWD
 logs "$TMPDIR/"
 
