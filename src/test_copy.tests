@@ -37,7 +37,19 @@ test "an argument is redirected by where it leads, and not by how it's spelled" 
   expect made.redirect(each("/shop/new/deep/file", "/tmp/alias/new/deep/file"))
     == "/tmp/t/copy/shop/new/deep/file"
   expect made.redirect("/shop/new/") == "/tmp/t/copy/shop/new/"
-  word = each("/shop/../pid", "/shop2/new/file", "list", "/^INV/d", "/", "")
+  word = each(
+    "/shop/../pid",
+    "/shop2/new/file",
+    "list",
+    "/^INV/d",
+    "/",
+    "",
+    "/shop/..",
+    "--out=/pid",
+    "old/shop/list",
+    "--out=old/shop/list",
+    "https://shop/list",
+  )
   expect made.redirect(word) == word
 }
 
@@ -109,6 +121,18 @@ fn real_files(scratch: Str) -> List<(Text, Text)> {
   )
 }
 
+// However an argument gives the full path of something in the folder, only the folder changes.
+fn expect_arguments_name_the_copy(made: TestCopy) {
+  for folder in ["", "/due"] {
+    for name in ["", "/", "/.", "/file", "/a", "/b", "/new", "/newer/", "/newer/file"] {
+      for option in ["", "--out=", "OUT=", "-o"] {
+        expect made.redirect("{option}/home/shop{folder}{name}")
+          == "{option}{made.folder()}{folder}{name}"
+      }
+    }
+  }
+}
+
 fn expect_nothing_real_changes(links: [(Place, Str, Str)], scratch: Str) {
   for folder in [scratch, "/dev/fd"] { io.make_folders(as_path(folder)) }
   for place in Place.all { write("{place.path}/file", "real") }
@@ -119,6 +143,7 @@ fn expect_nothing_real_changes(links: [(Place, Str, Str)], scratch: Str) {
 
   before = real_files(scratch)
   made = make("/home/shop", scratch)
+  expect_arguments_name_the_copy(made)
   overwrite_all(made.folder(), 4)
   expect text_at("{made.folder()}/due/file") == "changed"
   expect real_files(scratch) == before
