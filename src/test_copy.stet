@@ -57,8 +57,25 @@ pub fn TestCopy.counterpart(self, path: Str) -> Text? {
 // Points an argument at the copy if it's the full path of something that was copied, or of a new
 // file there. A script that's named by its full path may find its other files from that.
 pub fn TestCopy.redirect(self, word: Str) -> Text {
-  if not word.starts_with("/") { return word }
-  @counterpart(resolve_existing_part(word)) else word
+  start = word.find('/') else return word
+  option = word[..start]
+  if not may_precede_path(option) { return word }
+  option + (@copy_of(word[start..]) else return word)
+}
+
+// A path may be an option's value, as in --out=/shop/sent or -o/shop/sent.
+fn may_precede_path(text: Str) -> Bool {
+  text.is_empty() or text.ends_with("=") or (text.size == 2 and text.starts_with("-"))
+}
+
+// A link that's in the folder stands for itself, and one that's outside for what it leads to.
+fn TestCopy.copy_of(self, path: Str) -> Text? {
+  (folder, some(name)) = path.cut_last('/') else panic("a full path has a slash")
+  if name != ".." and @counterpart(child_of(resolve_existing_part(folder), name)) is some(copied) {
+    return copied
+  }
+
+  @counterpart(resolve_existing_part(path))
 }
 
 // Resolves as much of a full path as it can. The rest may be new, or may not be a path at all.
