@@ -45,6 +45,14 @@ check "a path in an option" 3 list sort --output="$PWD/list" /dev/null
 check "a folder with its slash" 3 list sh -c 'test -f "${0}march"' "$PWD/due/"
 says 'exited with 0'
 
+script bin/stamp '#!/bin/sh' 'cd "$(dirname "$0")"' 'touch stamped'
+(
+  PATH=$PWD/bin:$PATH
+  check "a script that's found through PATH" 3 list stamp
+  says 'exited with 0'
+  [ ! -e bin/stamped ] || fail "the real folder was changed"
+)
+
 check "PWD names the copy" 3 list printenv PWD
 logs "$TMPDIR/"
 
