@@ -53,6 +53,21 @@ script bin/stamp '#!/bin/sh' 'cd "$(dirname "$0")"' 'touch stamped'
   [ ! -e bin/stamped ] || fail "the real folder was changed"
 )
 
+# However PATH names the folder, and whoever looks the script up, it's the copy that runs.
+ln -s "$PWD/bin" ../alias
+for entry in "$PWD/bin" "$PWD/bin/" "$PWD/due/../bin" "${PWD%/*}/alias" bin; do
+  for search_path in "$entry:$PATH" "$PATH:$entry" "/missing::$entry:$PATH"; do
+    for caller in '' env 'sh -c' 'bash -c'; do
+      (
+        PATH=$search_path
+        check "$caller stamp, with $entry" 3 list $caller stamp
+        says 'exited with 0'
+        [ ! -e bin/stamped ] || fail "the real folder was changed"
+      )
+    done
+  done
+done
+
 check "PWD names the copy" 3 list printenv PWD
 logs "$TMPDIR/"
 
