@@ -34,4 +34,4 @@
 - A line is shown as it stood when its opening was first read. The list may be renamed, or saved again under its name, but a copy under another name isn't tracked.
 - The run lasts until the script's background jobs have ended too.
 - The copy is made in `$TMPDIR` or /tmp, and removed afterward. What a link leads to is copied too. Sockets, devices, unreadable files, broken links and links to a folder above are left out, with a warning. A link to a device in /dev is kept, and so is one to a descriptor, such as /dev/stdout. /dev/shm is copied like any other folder.
-- An argument that's the full path of something in the folder is pointed at the copy, even if it's new, is in a new folder or is a link. So is one after `=` or a short option, as in `--out=/shop/sent` or `-o/shop/sent`.
+- An argument that's the full path of something in the folder is pointed at the copy, even if it's new, is in a new folder or is a link. So is one after `=` or a short option, as in `--out=/shop/sent` or `-o/shop/sent`, and each folder in PATH. No other variable is changed, apart from PWD.

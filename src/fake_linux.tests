@@ -36,7 +36,10 @@ pub fn FakeLinux.read_bytes(edit self, task: Int, descriptor: Int, wanted: Int) 
 }
 
 pub FakeLinux is Linux {
-  fn start(self, _words: [List<u8>], _folder: [u8], _input: [u8]) -> TaskId { 1 }
+  fn start(self, _words: [List<u8>], _folder: [u8], _search_path: [u8], _input: [u8]) -> TaskId {
+    1
+  }
+
   fn wait(self) -> List<Event>? { none }
   fn resume(edit self, task: TaskId, _signal: Int) { @resumed.push(task) }
   fn leave_suspended(self, _task: TaskId) {}

@@ -85,12 +85,13 @@ static bool can_inspect_descriptors(void) {
 }
 
 // Runs in the child, once it's traced. It returns only if it fails.
-static void become_script(char **words, const char *folder, const char *input) {
+static void become_script(char **words, const char *folder, const char *search_path, const char *input) {
   sigset_t no_signals;
   sigemptyset(&no_signals);
   signal(SIGPIPE, SIG_DFL);
   sigprocmask(SIG_SETMASK, &no_signals, NULL);
   if (chdir(folder) < 0 || setenv("PWD", folder, 1) < 0 || dup2(2, 1) < 0) return;
+  if (*search_path && setenv("PATH", search_path, 1) < 0) return;
   if (*input) {
     int descriptor = open(input, O_RDONLY | O_CLOEXEC);
     if (descriptor < 0 || dup2(descriptor, 0) < 0) return;
@@ -113,10 +114,11 @@ static bool reaches_exec(pid_t child) {
   }
 }
 
-static StetOutcome linux_start(BytesList words, Bytes folder, Bytes input, StetOutcome ok(int64_t result)) {
+static StetOutcome linux_start(BytesList words, Bytes folder, Bytes search_path, Bytes input,
+                               StetOutcome ok(int64_t result)) {
   char **arguments = stet_allocate((words.size + 1) * sizeof *arguments);
   for (size_t i = 0; i < words.size; i++) arguments[i] = c_string(words.data[i]);
-  char *folder_path = c_string(folder), *input_path = c_string(input);
+  char *folder_path = c_string(folder), *search = c_string(search_path), *input_path = c_string(input);
 
   if (!can_inspect_descriptors()) return fail_in("this system won't let descriptors be compared");
   if (!start_alarm()) return fail_in("timer");
@@ -133,7 +135,8 @@ static StetOutcome linux_start(BytesList words, Bytes folder, Bytes input, StetO
     close(gate[1]);
     // The runtime makes its process private, and only root could trace a copy of that.
     prctl(PR_SET_DUMPABLE, 1);
-    if (write(gate[0], "", 1) == 1 && read(gate[0], &byte, 1) == 1) become_script(arguments, folder_path, input_path);
+    if (write(gate[0], "", 1) == 1 && read(gate[0], &byte, 1) == 1)
+      become_script(arguments, folder_path, search, input_path);
     *child_error = errno;
     _exit(127);
   }

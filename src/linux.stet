@@ -28,8 +28,10 @@ pub data Borrowed { descriptor: Int }
 
 pub port Linux {
   // Starts a traced program in `folder`, with `input` as its standard input unless that's empty.
-  // Its standard output goes to our standard error. Its first event is `:executed`.
-  start(words: [List<u8>], folder: [u8], input: [u8]) -> TaskId fails glue.LibraryError
+  // It gets `search_path` as its PATH, unless that's empty, and is looked up there. Its standard
+  // output goes to our standard error. Its first event is `:executed`.
+  start(words: [List<u8>], folder: [u8], search_path: [u8], input: [u8]) -> TaskId
+    fails glue.LibraryError
 
   // Waits up to 50 ms for tasks to stop. Returns none once every task has ended.
   wait() -> List<Event>? fails glue.LibraryError

@@ -60,6 +60,7 @@ fn investigate(options: Options) -> Trace {
     tracer.run(Job {
       words,
       folder: copied.folder(),
+      search_path: copied.redirect_each(Env.get("PATH")?.text() else ""),
       list,
       is_list_on_stdin: options.stdin,
       timeout: options.timeout,

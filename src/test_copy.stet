@@ -63,6 +63,11 @@ pub fn TestCopy.redirect(self, word: Str) -> Text {
   option + (@copy_of(word[start..]) else return word)
 }
 
+// Does the same for each folder in a list such as PATH, so that it's the copy's scripts that run.
+pub fn TestCopy.redirect_each(self, search_path: Str) -> Text {
+  search_path.split(':').map(folder => @redirect(folder)).join(":")
+}
+
 // A path may be an option's value, as in --out=/shop/sent or -o/shop/sent.
 fn may_precede_path(text: Str) -> Bool {
   text.is_empty() or text.ends_with("=") or (text.size == 2 and text.starts_with("-"))

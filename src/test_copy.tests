@@ -53,6 +53,12 @@ test "an argument is redirected by where it leads, and not by how it's spelled" 
   expect made.redirect(word) == word
 }
 
+test "only the folder's own entries in PATH are changed" {
+  write("/shop/bin/send", "one")
+  expect make("/shop", "/tmp/t").redirect_each(":/usr/bin:/shop/bin::bin:")
+    == ":/usr/bin:/tmp/t/copy/shop/bin::bin:"
+}
+
 test "the copy isn't copied into itself" {
   write("/tmp/list", "one")
   made = make("/tmp", "/tmp/t")

@@ -13,6 +13,7 @@ import ./watch { ListPaths, Watch }
 pub data Job {
   words: List<Text>,
   folder: Text,
+  search_path: Text,  // the script's PATH
   list: ListPaths,
   is_list_on_stdin: Bool,
   timeout: Duration?,
@@ -42,7 +43,8 @@ type Tracer {
 pub fn run(job: Job) -> Trace {
   words = job.words.map(word => system.raw_name_bytes(word))
   input = system.raw_name_bytes(if job.is_list_on_stdin { job.list.copied } else { "" })
-  script = Linux.start(words, system.raw_name_bytes(job.folder), input)
+  folder = system.raw_name_bytes(job.folder)
+  script = Linux.start(words, folder, system.raw_name_bytes(job.search_path), input)
   var tracer = Tracer { script, watch: Watch.new(job.list) }
   started = Clock.monotonic()
   var last_tick = started
