@@ -7,9 +7,11 @@ export TMPDIR="$PWD/tmp"
 cd shop
 printf 'INV-%s\n' 1 2 3 4 5 > list
 
-# Root may inspect any process, and the program has to work for people who may not.
+# Root may inspect any process and change any folder, and the program has to work for people who
+# may not.
+rights=-sys_ptrace,-dac_override,-dac_read_search
 unprivileged=
-if [ "$(id -u)" = 0 ]; then unprivileged='setpriv --bounding-set=-sys_ptrace --inh-caps=-sys_ptrace'; fi
+if [ "$(id -u)" = 0 ]; then unprivileged="setpriv --bounding-set=$rights --inh-caps=$rights"; fi
 
 fail() {
   printf '%s: %s\n' "$case" "$1"
