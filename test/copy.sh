@@ -83,3 +83,18 @@ logs "left out of the test copy: $PWD/top"
 ln -s .. up
 check "a link that can't be copied" 3 list true
 logs "left out of the test copy: $PWD/up"
+
+# Whatever permissions the script leaves, the copy is removed, and no link is followed to do it.
+mkdir -m 500 ../kept
+for mode in 000 100 200 300 400 500 600; do
+  for ending in 'exit 0' 'kill -TERM $PPID; sleep 60'; do
+    code=3
+    [ "$ending" = 'exit 0' ] || code=143
+    check "mode $mode, then $ending" "$code" list sh -c '
+      mkdir -p a/b/c; touch a/b/c/file; ln -s "$1" a/b/link
+      chmod "$0" a/b/c/file a/b/c a/b a "$PWD" "${PWD%/*}"
+      '"$ending" "$mode" "${PWD%/*}/kept"
+    [ -z "$(ls -A "$TMPDIR")" ] || fail "the copy was left behind"
+    [ "$(stat -c %a ../kept)" = 500 ] || fail "a real folder's permissions were changed"
+  done
+done
