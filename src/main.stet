@@ -57,7 +57,7 @@ fn investigate(options: Options) -> Trace {
     _pinned = test_copy.open(list.copied)
 
     words = options.command.texts().map(word => copied.redirect(word))
-    tracer.run(Job {
+    trace = tracer.run(Job {
       words,
       folder: copied.folder(),
       search_path: copied.redirect_each(Env.get("PATH")?.text() else ""),
@@ -65,6 +65,9 @@ fn investigate(options: Options) -> Trace {
       is_list_on_stdin: options.stdin,
       timeout: options.timeout,
     })
+
+    as_cleanup(() => copied.unlock())
+    trace
   })
 }
 

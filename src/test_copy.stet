@@ -41,6 +41,19 @@ pub fn make(original: Str, scratch: Str) -> TestCopy {
   test_copy
 }
 
+// Lets us into every folder again, so that the copy can be removed. Call it once the script has
+// ended.
+pub fn TestCopy.unlock(self) { unlock_folder(@scratch) }
+
+// What can't be unlocked is reported when it can't be removed.
+fn unlock_folder(folder: Str) {
+  {
+    if io.stat_no_follow(as_path(folder))?.kind is not :folder { return }
+    file_details.chmod(as_path(folder), 0o700)
+    for name in io.list_names(as_path(folder)) { unlock_folder(child_of(folder, name)) }
+  } catch io.Error(_) {}
+}
+
 pub fn TestCopy.folder(self) -> Str {
   claim is_inside(@scratch, result)
 
