@@ -12,6 +12,14 @@ seq 2000 > long
 check "a thousand thieves" 1 long bash -c 'while read -r line; do head -n 1; done < long'
 says 'Lines probably lost (1000 of 2000)'
 
+# No job ends until they've all read a line.
+mkfifo gate
+check "many jobs at once, each with its own opening" 0 --timeout 60s list bash -c '
+  exec 3<> gate
+  for _ in $(seq 300); do { read -r line; echo; read -r -u 3 go; } < list & done |
+    { head -n 300 > ready; cat ready >&3; }'
+says '1,800 bytes in 300 openings'
+
 ulimit -n 100
 seq 300 > short
 check "more openings than descriptors" 0 short bash -c \
