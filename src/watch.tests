@@ -63,6 +63,25 @@ test "an opening is given up once its last holder has closed it" {
   expect Linux.borrowed == 0
 }
 
+type Crowd = Int where 1 <= it <= 40
+
+test "while nothing is closed, a check for closed openings asks about each just once" (
+  size: Crowd,
+) {
+  var watch = new_watch()
+  tasks = Map.of(List.filled_by(size, i => i + 1), task => (TaskId(task), ProgramId(task)))
+  for task, program in tasks {
+    Linux.open(task, 0)
+    watch.enter(Call { task, program, kind: :read, descriptor: 0 }, tasks)
+    watch.leave(task, Linux.read_bytes(task, 0, 1))
+  }
+
+  asked = Linux.shares_position.calls.size
+  watch.close_unused(tasks)
+  expect Linux.shares_position.calls.size - asked <= size
+  expect Linux.borrowed == size
+}
+
 type Task = Int where 1 <= it <= 3
 type Length = Int where 0 <= it <= 5
 type Step = open(Task) | inherit(Task, Task) | exec(Task) | read(Task, Length)
