@@ -53,8 +53,8 @@ pub fn run(job: Job) -> Trace {
 
     now = Clock.monotonic()
     if now - last_tick >= tick {
-      last_tick = now
       tracer.tend(is_overdue: job.timeout is some(timeout) and now - started >= timeout)
+      last_tick = Clock.monotonic()  // However long that took, the script gets a whole tick.
     }
   }
 

@@ -1,7 +1,7 @@
 // Finds each opening of the list among the tasks' descriptors, and gives it a meter of its own.
 import system
 import ./ledger { ProgramId }
-import ./linux { FileId, Linux, TaskId }
+import ./linux { Borrowed, FileId, Linux, TaskId }
 import ./meter { Account, Call, Meter }
 import ./proc
 
@@ -13,6 +13,7 @@ pub type Watch {
   copied_file: FileId?,  // as it was at first, since the script may rename it
   real_file: FileId?,
   meters: List<Meter> = [],
+  last_holders: Map<Borrowed, (TaskId, Int)> = Map(),  // a task and its descriptor, for each meter
   accounts: List<Account> = [],
   pub readonly has_seen_real_list: Bool = false,
 }
@@ -70,14 +71,28 @@ fn Watch.is_list(self, file: FileId) -> Bool {
 
 // Gives up each opening that the script has closed. Our descriptor would keep its locks alive.
 pub fn Watch.close_unused(edit self, tasks: Map<TaskId, ProgramId>) {
-  var in_use = Set<Int>()
+  var unheld = @meters.filter_map(meter => {
+    if meter.is_busy() or @is_still_held(meter.file) { none } else { meter.file }
+  })
+
   for task, _ in tasks {
-    if in_use.size < @meters.size { in_use.extend(@held_by(task)) }
+    if unheld.is_empty() { break }
+    for descriptor in Linux.descriptors(task) {
+      if unheld.find_where(file => Linux.shares_position(task, descriptor, file)) is some(index) {
+        @last_holders[unheld.swap_remove(index)] = (task, descriptor)
+      }
+    }
   }
 
   for index in reverse 0..@meters.size {
-    if not in_use.has(index) and not @meters[index].is_busy() { @close(index) }
+    if unheld.has(@meters[index].file) { @close(index) }
   }
+}
+
+// Asking its last holder usually saves a search through every task's descriptors.
+fn Watch.is_still_held(self, file: Borrowed) -> Bool {
+  (task, descriptor) = @last_holders.get(file) else panic("each meter has a last holder")
+  Linux.shares_position(task, descriptor, file)
 }
 
 // Call this once every task has ended.
@@ -87,6 +102,7 @@ pub fn Watch.finish(edit self) -> List<Account> {
 }
 
 fn Watch.close(edit self, index: Int) {
+  _ = @last_holders.swap_remove(@meters[index].file)
   var account = @meters.remove(index).close()
   account.drop_unneeded_contents()
   @accounts.push(account)
@@ -135,6 +151,7 @@ fn Watch.add_meter(edit self, call: Call, tasks: Map<TaskId, ProgramId>) -> Int?
   }
 
   if @real_file == file { @has_seen_real_list = true }
+  @last_holders[borrowed] = (call.task, call.descriptor)
   @meters.push(Meter.new(borrowed))
   @meters.size - 1
 }
