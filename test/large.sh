@@ -20,6 +20,19 @@ check "many jobs at once, each with its own opening" 0 --timeout 60s list bash -
     { head -n 300 > ready; cat ready >&3; }'
 says '1,800 bytes in 300 openings'
 
+# looks_up COMMAND CODE runs it on 60 openings of a 7 MB list. The last 50 mustn't each cost a copy.
+looks_up() {
+  check "memory for $1" "$2" million bash -c '
+    for turn in $(seq 60); do
+      { '"$1"'; } < million > /dev/null
+      case $turn in 10 | 60) grep VmHWM "/proc/$PPID/status" ;; esac
+    done'
+  growth=$(awk '/VmHWM/ { before = after; after = $2 } END { print before ? after - before : "?" }' "$err")
+  [ "$growth" -lt 70000 ] || fail "the peak grew by $growth KB"
+}
+
+looks_up 'read -r header; head -n 1' 0
+
 ulimit -n 100
 seq 300 > short
 check "more openings than descriptors" 0 short bash -c \
