@@ -32,6 +32,10 @@ looks_up() {
 }
 
 looks_up 'read -r header; head -n 1' 0
+looks_up 'head -n 1; read -r line' 1
+looks_up 'read -r line; perl -e "sysseek STDIN, 0, 0"' 3
+looks_up 'read -r line; sleep 0' 0
+looks_up 'read -r line' 0
 
 ulimit -n 100
 seq 300 > short
