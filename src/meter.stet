@@ -11,20 +11,29 @@ pub data Call { task: TaskId, program: ProgramId, kind: CallKind, descriptor: In
 data Running { call: Call, position: Size, bytes_read: Int?, is_alone: Bool }
 
 // What happened to an opening, and the bytes that were there to read.
-pub type Account { pub readonly opening: Opening, pub readonly contents: List<u8> }
+pub type Account { pub readonly opening: Opening, pub readonly contents: Frozen<List<u8>> }
   // Every byte that was passed is there to show, if the opening was shared.
   claim @opening.ledger.passed() <= @contents.size or @opening.sole_user() is not none
 
 pub fn Account.new(take opening: Opening, take contents: List<u8>) -> Account {
   require opening.ledger.passed() <= contents.size
 
-  Account { opening, contents }
+  Account { opening, contents: Frozen.of(contents) }
 }
 
-// A script may look something up in the list for each of its lines, so we don't keep the bytes of
-// an opening that can't have lost any.
-pub fn Account.drop_unneeded_contents(edit self) {
-  if @opening.sole_user() is not none { @contents = [] }
+// A script may look something up in the list for each of its lines. So we don't keep the bytes of
+// an opening that can't have lost any, and the others share `latest` while the list stays the same.
+pub fn Account.save_memory(edit self, edit latest: Frozen<List<u8>>) {
+  claim identical(@opening, old @opening)
+  claim @contents.value == (old @contents).value or @opening.sole_user() is not none
+
+  if @opening.sole_user() is not none {
+    @contents = Frozen.of([])
+  } else if @contents.value == latest.value {
+    @contents = latest
+  } else {
+    latest = copy @contents
+  }
 }
 
 pub type Meter {
@@ -86,7 +95,7 @@ pub fn Meter.close(take self) -> Account {
 
   @catch_up()
   Linux.give_up(@file)
-  Account { opening: @opening, contents: @contents }
+  Account { opening: @opening, contents: Frozen.of(@contents) }
 }
 
 // Calls take turns, so that each jump has one cause. But nobody is kept behind a call that may be

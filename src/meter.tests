@@ -91,5 +91,5 @@ test "the list's bytes are kept, though it grows and is then emptied" {
   Linux.contents.extend("g\n")
   meter.complete(1, 99)
   Linux.contents.clear()
-  expect meter.close().contents == "a\nb\nc\nd\ne\nf\ng\n".bytes
+  expect meter.close().contents.value == "a\nb\nc\nd\ne\nf\ng\n".bytes
 }

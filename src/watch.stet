@@ -15,6 +15,7 @@ pub type Watch {
   meters: List<Meter> = [],
   last_holders: Map<Borrowed, (TaskId, Int)> = Map(),  // a task and its descriptor, for each meter
   accounts: List<Account> = [],
+  latest_contents: Frozen<List<u8>> = Frozen.of([]),
   pub readonly has_seen_real_list: Bool = false,
 }
 
@@ -104,7 +105,7 @@ pub fn Watch.finish(edit self) -> List<Account> {
 fn Watch.close(edit self, index: Int) {
   _ = @last_holders.swap_remove(@meters[index].file)
   var account = @meters.remove(index).close()
-  account.drop_unneeded_contents()
+  account.save_memory(edit @latest_contents)
   @accounts.push(account)
 }
 
