@@ -53,6 +53,10 @@ static void ask_position_until_end(void) {
   while (lseek(0, 0, SEEK_CUR) < list.st_size) {}
 }
 
+static void step_back_often(void) {
+  for (int turn = 0; turn < 3000; turn++) lseek(0, -1, SEEK_CUR);
+}
+
 int main(int count, char **words) {
   const char *way = words[count - 1];
   struct iovec vector = {buffer, sizeof buffer};
@@ -77,5 +81,6 @@ int main(int count, char **words) {
   if (!strcmp(way, "write")) write(0, "INV-X\n", 6);
   if (!strcmp(way, "nibble")) nibble_in_private();
   if (!strcmp(way, "tell")) ask_position_until_end();
+  if (!strcmp(way, "back")) step_back_often();
   return 0;
 }

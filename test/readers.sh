@@ -63,6 +63,16 @@ check "a holder that only asks for the position, while another moves it" 3 long 
 never_says 'Likely thief'
 grep -q 'to take any: .*asker' "$out" || fail "expected asker to have only held the list"
 
+cp reader backer
+check "a holder that only moves the position back, while another moves it on" 3 long sh -c '
+  exec 3< long
+  read -r line <&3
+  ./backer back <&3 &
+  ./reader nibble <&3
+  wait
+  read -r line <&3'
+never_says 'Likely thief'
+
 # A program's name is its file's, whatever its first word is.
 cp reader a-reader-with-a-long-name
 check "another first word" 1 list bash -c \
