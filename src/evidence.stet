@@ -1,9 +1,9 @@
 // Decides who made a jump of the position, from what was measured around one system call.
 import ./ledger { Owner, ProgramId }
 
-// The kinds of system call that use a position. Linux doesn't count a splice as reading. A tell is
-// a seek that only asks where the position is.
-pub type CallKind = read | send | splice | seek | tell
+// The kinds of system call that use a position. Linux doesn't count a splice as reading. A skip is
+// a seek by that distance from the position, and a tell only asks where the position is.
+pub type CallKind = read | send | splice | seek | skip(Int) | tell
 
 // Whether the call can wait for another process, as it does to write to a full pipe.
 pub fn CallKind.may_wait(self) -> Bool { self is :send | :splice }
@@ -34,6 +34,16 @@ pub fn owner_of_jump(caller: ProgramId, evidence: Evidence) -> Owner {
     (result == :reader(caller)) == (evidence.returned is some(offset) and offset == evidence.after)
   }
 
+  // A skip is never charged with a jump that's longer than it asked for, or goes the other way.
+  // The end of the list may make it shorter.
+  claim if evidence.was_alone and evidence.kind is :skip(distance) {
+    (result == :reader(caller))
+      == (evidence.returned == evidence.after
+        and evidence.before + min(distance, 0)
+          <= evidence.after
+          <= evidence.before + max(distance, 0))
+  }
+
   // A caller that read nothing, or whose seek failed, isn't blamed for a jump.
   claim if evidence.after > evidence.before
       and (evidence.counted else 0) == 0
@@ -50,7 +60,7 @@ pub fn owner_of_jump(caller: ProgramId, evidence: Evidence) -> Owner {
   is_confirmed = match evidence.kind {
     :read | :send => evidence.counted == jump
     :splice => evidence.returned == jump
-    :seek => evidence.returned == evidence.after
+    :seek | :skip(_) => evidence.returned == evidence.after
     :tell => return :uncertain(:unseen)
   }
 

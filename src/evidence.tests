@@ -20,7 +20,6 @@ test "a splice and a seek are confirmed by their results" {
   expect judge(:seek, counted: 0, returned: none) == :uncertain(:unconfirmed)
 }
 
-test "a call that overlapped another is never trusted" {
-  expect judge(each(CallKind.all), counted: 20, returned: each(20, 30), was_alone: false)
-    == :uncertain(:overlap)
+test "a call that overlapped another is never trusted" (kind: CallKind) {
+  expect judge(kind, counted: 20, returned: each(20, 30), was_alone: false) == :uncertain(:overlap)
 }

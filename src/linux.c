@@ -161,20 +161,21 @@ static Stop entering(CallKind kind, uint64_t descriptor) {
   return (Stop){.kind = Stop_entering, .entering = {kind, (int)descriptor}};
 }
 
-static bool is_tell(const uint64_t *seek_arguments) {
-  return seek_arguments[1] == 0 && (int)seek_arguments[2] == SEEK_CUR;
+static CallKind kind_of_seek(int64_t offset, int whence) {
+  if (whence != SEEK_CUR) return (CallKind){.kind = CallKind_seek};
+  return offset == 0 ? (CallKind){.kind = CallKind_tell} : (CallKind){.kind = CallKind_skip, .skip = offset};
 }
 
 // A call that's given an offset of its own leaves the descriptor's position alone.
 static Stop decode_entry(uint64_t number, const uint64_t *arguments) {
   switch (number) {
     case SYS_read:
-    case SYS_readv: return entering(CallKind_read, arguments[0]);
-    case SYS_lseek: return entering(is_tell(arguments) ? CallKind_tell : CallKind_seek, arguments[0]);
-    case SYS_preadv2: if ((int64_t)arguments[3] == -1) return entering(CallKind_read, arguments[0]); break;
-    case SYS_copy_file_range: if (!arguments[1]) return entering(CallKind_read, arguments[0]); break;
-    case SYS_sendfile: if (!arguments[2]) return entering(CallKind_send, arguments[1]); break;
-    case SYS_splice: if (!arguments[1]) return entering(CallKind_splice, arguments[0]); break;
+    case SYS_readv: return entering((CallKind){CallKind_read}, arguments[0]);
+    case SYS_lseek: return entering(kind_of_seek(arguments[1], arguments[2]), arguments[0]);
+    case SYS_preadv2: if ((int64_t)arguments[3] == -1) return entering((CallKind){CallKind_read}, arguments[0]); break;
+    case SYS_copy_file_range: if (!arguments[1]) return entering((CallKind){CallKind_read}, arguments[0]); break;
+    case SYS_sendfile: if (!arguments[2]) return entering((CallKind){CallKind_send}, arguments[1]); break;
+    case SYS_splice: if (!arguments[1]) return entering((CallKind){CallKind_splice}, arguments[0]); break;
   }
   return (Stop){.kind = Stop_other};
 }

@@ -117,7 +117,7 @@ fn Meter.start(edit self, call: Call) {
   }
 
   @catch_up()
-  if call.kind is :seek | :tell {
+  if call.kind is :seek | :skip(_) | :tell {
     @opening.note_seek(call.program, call.descriptor)
   } else {
     @opening.note_read(call.program, call.descriptor)
