@@ -21,7 +21,7 @@
 - A link is called by its own name, and not its target's.
 - For an all-clear, the script that was given is the first command, with any steps that launch it. In `timeout 60 ./monthly.sh`, that's `timeout`. A program has started another command if it or a subshell of it ran one, with or without `exec`. A subshell alone isn't one, and a seek isn't a try at reading. A plain command or a fork of one never counts as a loop, even if it starts a helper, as `sort --compress-program` does.
 - Bytes that a reader seeks back over, just after it took them, are given back, as with bash and `head`. Any other bytes that the position moves back over are uncertain.
-- Seeking forward takes bytes, as reading does. Linux's counter leaves out seeks and splices, so those are confirmed by the call's result. Asking where the position is takes nothing.
+- Seeking forward takes bytes, as reading does. Linux's counter leaves out seeks and splices, so those are confirmed by the call's result. A seek to a fixed place takes all that it passes, even if a private process read some of it during that call. Asking where the position is takes nothing.
 - A command that reads after the loop's last read isn't a thief, as in `{ read header; sort; } < list`, or when the loop breaks off. The report points it out.
 - A command that skips a header before the loop, as in `{ head -n 1; while read …; } < list`, is named, since the loop never sees that line.
 - A reader's unbroken stretch of bytes is judged as one. It's all stolen if the loop came back for more after it began.

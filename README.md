@@ -58,7 +58,7 @@ The proofs are about what's recorded: which calls were made, what was measured a
 
 - **Separate openings (rule 1).** A call is only passed to a position's account if the kernel said that it shares that position. It's left out of the open accounts, or given a new one, only if the kernel said no for each of them. Recognizing the list's file, and closing an account when nobody holds it, are only tested.
 - **Every byte (rule 2).** Each byte that was passed has exactly one owner: a reader, or "uncertain". A byte keeps its owner unless the position moves back over it, and then it's uncertain, or is given back by the reader that took it. An account ends no earlier than its last measured position, or the end of the list.
-- **Whose jump it was.** A jump only goes to the program whose call has just ended. It does so exactly when no other call was marked as overlapping, and the jump matches a read's counter, a splice's result or a seek's new position. Asking for the position never counts. Reading the counters is only tested.
+- **Whose jump it was.** A jump only goes to the program whose call has just ended. It does so exactly when no other call was marked as overlapping, and the jump matches a read's counter, a splice's result or a seek's new position. A relative seek's jump also has to go its way, and no farther than it asked. Asking for the position never counts. Reading the counters is only tested.
 - **Thieves (rule 3).** Bytes are stolen if a reader took them, and its victim then came back for more. A victim is a program above the reader, or a part of another run that started the reader, such as a subshell of the script. Every such theft is found, once, with such a victim. The report's thieves are just the takers of those bytes. Recording that a process holds the list changes nobody's bytes.
 - **Lost lines (rule 4).** The lost lines are just those with a stolen byte, and the lines in doubt are just those with an uncertain one.
 - **The test copy (part of rule 5).** Every path at which the copy makes something begins with the temporary folder. So do the script's working folder and list, and the target of every link, unless that was judged to be a device. This is about how the paths are spelled. Where they really lead, judging devices, and redirecting arguments are only tested.

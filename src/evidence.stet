@@ -60,7 +60,9 @@ pub fn owner_of_jump(caller: ProgramId, evidence: Evidence) -> Owner {
   is_confirmed = match evidence.kind {
     :read | :send => evidence.counted == jump
     :splice => evidence.returned == jump
-    :seek | :skip(_) => evidence.returned == evidence.after
+    :seek => evidence.returned == evidence.after
+    :skip(distance) =>
+      evidence.returned == evidence.after and min(distance, 0) <= jump <= max(distance, 0)
     :tell => return :uncertain(:unseen)
   }
 

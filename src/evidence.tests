@@ -20,6 +20,12 @@ test "a splice and a seek are confirmed by their results" {
   expect judge(:seek, counted: 0, returned: none) == :uncertain(:unconfirmed)
 }
 
+test "a skip is only charged as far as it asked to go" {
+  expect judge(:skip(each(20, 21, Int.max_value())), counted: 0, returned: 30) == :reader(caller)
+  expect judge(:skip(each(19, 1, -20, Int.min_value())), counted: 0, returned: 30)
+    == :uncertain(:unconfirmed)
+}
+
 test "a call that overlapped another is never trusted" (kind: CallKind) {
   expect judge(kind, counted: 20, returned: each(20, 30), was_alone: false) == :uncertain(:overlap)
 }
