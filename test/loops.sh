@@ -73,5 +73,9 @@ check "a plain command with a helper" 3 long sh -c '
   while read -r line; do cat > /dev/null; done < todo'
 says 'no loop was seen'
 
+piped='cat list | while read -r line; do cat > /dev/null; done'
+check "a backup before the loop" 3 list sh -c "tar czf backup.tgz list; $piped"
+says 'no loop was seen'
+
 cp quiet.sh sort
 check "a script called sort" 0 list ./sort
