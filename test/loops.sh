@@ -77,5 +77,14 @@ piped='cat list | while read -r line; do cat > /dev/null; done'
 check "a backup before the loop" 3 list sh -c "tar czf backup.tgz list; $piped"
 says 'no loop was seen'
 
+# These only store the list, with a helper. Each is tried if it's installed.
+for command in 'tar -I cat -cf backup list' 'split --filter=cat list' \
+  'zip -T -TT true backup.zip list' 'install -s --strip-program=true list saved' \
+  "git init -q; echo 'list filter=f' > .gitattributes; git -c filter.f.clean=cat add list"; do
+  command -v "${command%% *}" > /dev/null || continue
+  check "$command" 3 list sh -c "$command; $piped"
+  says 'no loop was seen'
+done
+
 cp quiet.sh sort
 check "a script called sort" 0 list ./sort
