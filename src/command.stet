@@ -72,8 +72,8 @@ pub fn Command.is_given(self, file: FileId) -> Bool {
 pub fn Command.is_plain(self) -> Bool { @script is none and plain_names.words().has(@name) }
 
 const plain_names = """
-  base64 cat cksum cmp comm cp cut dd diff fold grep gzip head join md5sum nl od paste rev sed
-  sha1sum sha256sum shuf sort tac tail tee tr uniq wc
+  base64 cat cksum cmp comm cp cut dd diff fold git grep gzip head install join mail mailx md5sum
+  nl od paste rev rsync scp sed sha1sum sha256sum shuf sort split ssh tac tail tar tee tr uniq wc zip
   """
 
 fn is_shell(path: [u8]) -> Bool { name_of(path) is "sh" | "dash" | "bash" }
