@@ -41,3 +41,7 @@ left_nothing
 # Our own descriptor for the list mustn't keep a lock that the script has let go of.
 check "a lock on the list" 0 --timeout 30s list sh -c \
   'for turn in 1 2; do { flock 0; read -r line; } < list; done'
+
+check "a lock that isn't waited for" 0 list sh -c \
+  'for turn in $(seq 20); do { flock -n 0 || exit 9; read -r line; } < list; done'
+says 'exited with 0'
