@@ -4,6 +4,7 @@
 #include <pthread.h>
 #include <sched.h>
 #include <string.h>
+#include <sys/file.h>
 #include <sys/mman.h>
 #include <sys/prctl.h>
 #include <sys/sendfile.h>
@@ -57,6 +58,24 @@ static void step_back_often(void) {
   for (int turn = 0; turn < 3000; turn++) lseek(0, -1, SEEK_CUR);
 }
 
+// Locks the list and reads it, many times over. Closing it has to let go of the lock each time.
+static int lock_often(const char *way) {
+  for (int turn = 0; turn < 20; turn++) {
+    int list = open("list", O_RDWR);
+    struct flock whole = {.l_type = F_WRLCK}, found = whole;
+    if (!strcmp(way, "lock-flock") && flock(list, LOCK_EX | LOCK_NB) < 0) return 9;
+    if (!strcmp(way, "lock-process") && fcntl(list, F_SETLK, &whole) < 0) return 9;
+    if (!strcmp(way, "lock-opening") && fcntl(list, F_OFD_SETLK, &whole) < 0) return 9;
+    if (!strcmp(way, "lock-ask") || !strcmp(way, "lock-ask-opening")) {
+      fcntl(list, strcmp(way, "lock-ask") ? F_OFD_GETLK : F_GETLK, &found);
+      if (found.l_type != F_UNLCK || fcntl(list, F_OFD_SETLKW, &whole) < 0) return 9;
+    }
+    read(list, buffer, 6);
+    close(list);
+  }
+  return 0;
+}
+
 int main(int count, char **words) {
   const char *way = words[count - 1];
   struct iovec vector = {buffer, sizeof buffer};
@@ -82,5 +101,6 @@ int main(int count, char **words) {
   if (!strcmp(way, "nibble")) nibble_in_private();
   if (!strcmp(way, "tell")) ask_position_until_end();
   if (!strcmp(way, "back")) step_back_often();
+  if (!strncmp(way, "lock-", 5)) return lock_often(way);
   return 0;
 }

@@ -21,6 +21,11 @@ for way in pread mmap unshare nothing; do
   says 'to take any: reader'
 done
 
+for way in flock process opening ask ask-opening; do
+  check "lock-$way" 0 list ./reader "lock-$way"
+  says 'exited with 0'
+done
+
 check "a jump that no read explains" 3 list sh -c "$loop <> list" write
 says 'Lines in doubt (3 of 6)'  # The write after the last line adds one.
 never_says 'Likely thief'
