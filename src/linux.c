@@ -11,6 +11,7 @@
 #include <stdio.h>
 #include <stdlib.h>
 #include <string.h>
+#include <sys/file.h>
 #include <sys/mman.h>
 #include <sys/prctl.h>
 #include <sys/ptrace.h>
@@ -166,6 +167,10 @@ static CallKind kind_of_seek(int64_t offset, int whence) {
   return offset == 0 ? (CallKind){.kind = CallKind_tell} : (CallKind){.kind = CallKind_skip, .skip = offset};
 }
 
+static bool is_lock_command(int command) {
+  return command == F_SETLK || command == F_GETLK || command == F_OFD_SETLK || command == F_OFD_GETLK;
+}
+
 // A call that's given an offset of its own leaves the descriptor's position alone.
 static Stop decode_entry(uint64_t number, const uint64_t *arguments) {
   switch (number) {
@@ -176,6 +181,8 @@ static Stop decode_entry(uint64_t number, const uint64_t *arguments) {
     case SYS_copy_file_range: if (!arguments[1]) return entering((CallKind){CallKind_read}, arguments[0]); break;
     case SYS_sendfile: if (!arguments[2]) return entering((CallKind){CallKind_send}, arguments[1]); break;
     case SYS_splice: if (!arguments[1]) return entering((CallKind){CallKind_splice}, arguments[0]); break;
+    case SYS_flock: if (arguments[1] & LOCK_NB) return (Stop){.kind = Stop_locking}; break;
+    case SYS_fcntl: if (is_lock_command(arguments[1])) return (Stop){.kind = Stop_locking}; break;
   }
   return (Stop){.kind = Stop_other};
 }

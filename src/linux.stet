@@ -10,6 +10,7 @@ pub type Ending = exited(Int) | killed(Int)
 // Why a task stopped. Unless it has ended, it stays stopped until it's resumed.
 pub type Stop =
   | entering(CallKind, Int)  // about to use the position of this descriptor
+  | locking                  // about to take or ask about a file's lock, without waiting for it
   | leaving(Int?)            // back from any system call, with its result if it succeeded
   | forked(TaskId)           // started this process or thread
   | executed(TaskId)         // now runs another program, and had this id before

@@ -98,6 +98,10 @@ fn Tracer.handle(edit self, event: Event) {
       @processes.note_read(task, descriptor)
       @watch.enter(Call { task, program, kind, descriptor }, @processes.running)
     }
+    :locking => {
+      @watch.close_unused(@processes.running)
+      Linux.resume(task, 0)
+    }
     :leaving(returned) => {
       @watch.leave(task, returned)
       Linux.resume(task, 0)
