@@ -78,6 +78,11 @@ pub fn Meter.leave(edit self, task: TaskId, returned: Int?) {
     }
   }
 
+  // A call that was being measured is always judged, so a theft can't pass as a doubt.
+  claim if succeeds and (old @running).any(running => running.call.task == task) {
+    last evidence.owner_of_jump returned owner and Opening.move_to(mover: owner) called
+  }
+
   @waiting.retain(call => call.task != task)
   index = @running.find_where(running => running.call.task == task) else return
   @finish(@running.remove(index), returned)

@@ -53,6 +53,7 @@ pub fn Opening.note_seek(edit self, program: ProgramId, descriptor: Int) {
   // A seek doesn't count as coming back for more.
   claim every other: ProgramId { @last_read(other) == (old self).last_read(other) }
   claim @ledger == old @ledger
+  claim @users.get(program)?.descriptor == descriptor
 
   @users[program] = Use { descriptor, last_read_step: @users.get(program)?.last_read_step }
 }
