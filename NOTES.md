@@ -2,6 +2,11 @@
 
 ## Open questions about the spec
 - **Is a plain command "the script that I gave", as in `who-ate-the-input list cat list`?** We say no, since rule 8 outranks that. Nothing but its name tells such a command from an interpreter, so src/command.stet lists the usual ones. Any other command that's given as the script counts as one.
+- **Should a loop that breaks off get an all-clear?** Under `set -e`, a `grep` that swallows the list and finds nothing ends the script. The loop never comes back, so this looks like `{ read header; sort; } < list`. We say "No thief", exit with 0 and point `grep` out. We could say "Can't tell" whenever such a script fails.
+- **Who is the loop, when only siblings read?** We name nobody for `./prepare.sh; ./loop.sh` with one standard input, even if prepare.sh eats lines, or for a subshell that reads under `while line=$(next)`. Both may be called clear. The other way round, a wrapper that runs loop.sh and then reads the list itself has loop.sh named as the thief. We could say "Can't tell" for these, but then also for input that's handed on by design.
+- **Should an all-clear need more than the rule of thumb?** A command that isn't in src/command.stet, reads the list and starts a helper still counts as a loop. We could count only shells and known interpreters, and say "Can't tell" for the rest.
+- **Should other variables be pointed at the copy?** Only PWD and PATH are. If `HOME` or `SHOP_DIR` names the folder, a script that uses it changes real files, as it would by an absolute path.
+- **Should there be a limit on what a link brings into the copy?** There's none, so a link to /dev/shm or a network share copies all of it. Leaving a large one out would break a script that needs it.
 
 ## Rules that must always hold
 1. Processes that opened the list separately are never treated as sharing a position.
@@ -26,12 +31,13 @@
 - A command that skips a header before the loop, as in `{ head -n 1; while read …; } < list`, is named, since the loop never sees that line.
 - A reader's unbroken stretch of bytes is judged as one. It's all stolen if the loop came back for more after it began.
 - A script comes back for more if a subshell of it does, as in `while line=$(next)`, or if it does so after `exec "$0"`.
-- A second `read` by the loop's own process isn't a theft, but one in a subshell is. If the loop reads through subshells too, neither is a thief. Otherwise the subshell is named, and its script may be listed as only holding the list.
+- A second `read` by the loop's own process isn't a theft, but one in a subshell of it is. The subshell is then named, and its script may be listed as only holding the list.
 - The advice is about the descriptor by which the loop's command got the list, even if the thief reads a copy of it, as `ssh` does.
 - Calls on a shared position are made to take turns, which may change how a race comes out. Nobody waits behind a `splice` or `sendfile`, and what overlaps one is uncertain.
 - What a private or 32-bit process reads is uncertain. Under tracing, `sudo` gains no rights, and the script can't run a debugger of its own.
 - A thread that has unshared its descriptors is only followed on an opening that its process has too.
-- A line is shown as it stood when its opening was first read. The list may be renamed, or saved again under its name, but a copy under another name isn't tracked.
+- A line is shown as it stood when its opening was first read. That's so even if the script rewrites it in place meanwhile. The list may be renamed, or saved again under its name. A copy or a hard link under another name isn't tracked, and nor is a list that's saved again and then renamed.
+- The list may be a link to a file elsewhere, but it's refused if it's in a linked folder that's outside this one.
 - The run lasts until the script's background jobs have ended too.
-- The copy is made in `$TMPDIR` or /tmp, and removed afterward. What a link leads to is copied too. Sockets, devices, unreadable files, broken links and links to a folder above are left out, with a warning. A link to a device in /dev is kept, and so is one to a descriptor, such as /dev/stdout. /dev/shm is copied like any other folder.
+- The copy is made in `$TMPDIR` or /tmp, and removed afterward, even if the script made parts of it read-only. What a link leads to is copied too. Sockets, devices, unreadable files, broken links and links to a folder above are left out, with a warning. A link to a device in /dev is kept, and so is one to a descriptor, such as /dev/stdout. /dev/shm is copied like any other folder.
 - An argument that's the full path of something in the folder is pointed at the copy, even if it's new, is in a new folder or is a link. So is one after `=` or a short option, as in `--out=/shop/sent` or `-o/shop/sent`, and each folder in PATH. No other variable is changed, apart from PWD.

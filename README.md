@@ -36,7 +36,7 @@ The script's own output goes to standard error, and the report to standard outpu
 
 The form is `who-ate-the-input [--stdin] [--timeout 30s] LIST SCRIPT [ARGUMENT...]`, run from a folder that has the list in it or below it. Use `--stdin` if you run the script as `script < list`. At the timeout or Ctrl-C, it stops the script and reports what it has seen. It exits with 0 if there's no thief, 1 if there is, 2 if it couldn't run, and 3 if it can't tell.
 
-**The script really runs.** The test copy is the whole working folder, and isn't a sandbox, so mail is sent, servers are called, and an absolute path in the script leads to the real file.
+**The script really runs.** The test copy is the whole working folder, and isn't a sandbox, so mail is sent, servers are called, and an absolute path in the script or in a variable leads to the real file.
 
 ## Names
 A program is called by its whole file name, without its folder. A script is called by its own file name when it's run directly, when its first line goes through `env` to any interpreter, and when it's the first argument of `sh`, `dash` or `bash`. Anything else, such as `bash -c …`, `bash -x monthly.sh` or `perl confirm.pl`, keeps the command's name.
@@ -54,14 +54,14 @@ It stops each of the script's processes at every system call, with ptrace. The k
 Tracing costs about as much as strace does. A loop that read 20,000 short lines in dash took 3 s. Reporting ten million lost lines took under 2 s and 1.1 GB.
 
 ## What's proved
-The proofs are about what's recorded: which calls were made, what was measured around them, who started whom, and each program's name. Making that record is only tested. The rules' numbers are those in NOTES.md.
+The proofs are about what's recorded: which calls were made, what was measured around them, who started whom, which run of a script each program is part of, and each program's name. Making that record is only tested. The rules' numbers are those in NOTES.md.
 
 - **Separate openings (rule 1).** A call is only passed to a position's account if the kernel said that it shares that position. It's left out of the open accounts, or given a new one, only if the kernel said no for each of them. Recognizing the list's file, and closing an account when nobody holds it, are only tested.
 - **Every byte (rule 2).** Each byte that was passed has exactly one owner: a reader, or "uncertain". A byte keeps its owner unless the position moves back over it, and then it's uncertain, or is given back by the reader that took it. An account ends no earlier than its last measured position, or the end of the list.
-- **Whose jump it was.** A jump only goes to the program whose call has just ended. It does so exactly when no other call was marked as overlapping, and the jump matches a read's counter, a splice's result or a seek's new position. A relative seek's jump also has to go its way, and no farther than it asked. Asking for the position never counts. Reading the counters is only tested.
+- **Whose jump it was.** A jump only goes to the program whose call has just ended. It does so exactly when no other call was marked as overlapping, and the jump matches a read's counter, a splice's result or a seek's new position. A relative seek's jump also has to go its way, and no farther than it asked. Asking for the position never counts. Reading the counters, and the call's distance and result, is only tested.
 - **Thieves (rule 3).** Bytes are stolen if a reader took them, and its victim then came back for more. A victim is a program above the reader, or a part of another run that started the reader, such as a subshell of the script. Every such theft is found, once, with such a victim. The report's thieves are just the takers of those bytes. Recording that a process holds the list changes nobody's bytes.
 - **Lost lines (rule 4).** The lost lines are just those with a stolen byte, and the lines in doubt are just those with an uncertain one.
-- **The test copy (part of rule 5).** Every path at which the copy makes something begins with the temporary folder. So do the script's working folder and list, and the target of every link, unless that was judged to be a device. This is about how the paths are spelled. Where they really lead, judging devices, and redirecting arguments are only tested.
+- **The test copy (part of rule 5).** Every path at which the copy makes something begins with the temporary folder. So do the script's working folder and list, and the target of every link, unless that was judged to be a device. This is about how the paths are spelled. Where they really lead, judging devices, redirecting arguments and PATH, and removing the copy are only tested.
 - **Holders (rule 6).** A recorded holder is listed as only holding an opening unless it was a launcher, or something with its name has bytes there, or tried to read and may have had uncertain ones. Nobody else is listed.
 - **The table of bytes (rule 7).** Its rows add up to the list's size. Each has just one name's stolen bytes, one name's other bytes, one kind of uncertain bytes, or those that were never reached.
 - **The verdict (rule 8).** It's "thief" exactly when some opening has a theft. It's never "no thief" if a byte is uncertain, the run was cut short, or the only readers are plain commands, or commands that the script started and that started nothing. With no theft, doubt or stop, it is "no thief" if the given script or a subshell read the list. A run's exit code is 0 only for "no thief", and 1 only for "thief". Telling which commands are plain, and clearing a loop because it started a command, are only tested.
@@ -72,4 +72,4 @@ For thieves, lines, holders and the table, the proofs stop at the report's rows,
 The limits in package.stet keep the tool's own writes inside `$TMPDIR` and /tmp. They don't limit the script or the C. A check also stops the tool if bytes would go to a program that made no call on the list, or a program's parent is unknown.
 
 ## What's only tested
-The tracing and all of the C, the programs' names, the report's wording, and that the copy is complete. The accounts, the lines, the printed thieves, holders and table, and the rule for an all-clear are compared with simple models on generated input. On generated tangles of links, writing all over the copy changes no real file. The scripts in test/ run real loops in sh and bash, with threads, racing readers, private processes and signals, and launch scripts in 15 ways. It has only been run on x86-64.
+The tracing and all of the C, the programs' names, the report's wording and advice, and that the copy is complete. The accounts, the lines, the printed thieves, holders and table, and the rule for an all-clear are compared with simple models on generated input. On generated tangles of links, writing all over the copy changes no real file. The scripts in test/ run real loops in sh and bash, with threads, racing readers, private processes and signals, and launch scripts in 15 ways. It has only been run on x86-64.
