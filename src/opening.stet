@@ -92,6 +92,28 @@ pub spec fn Opening.has_theft(self, family: Family) -> Bool {
   any span in @ledger.spans { @is_stolen(span, family) }
 }
 
+// What handing on is: one run took bytes, and another took some too, or else tried to read
+// afterward and wasn't started by the first. A run includes its subshells.
+pub spec fn Opening.is_handed_on(self, family: Family) -> Bool {
+  @has_two_takers(family) or any span in @ledger.spans {
+    span.owner is :reader(taker) and family.run_of(taker) is some(run) and any other: ProgramId {
+      @has_read_after(other, span)
+        and family.run_of(other) != run
+        and not family.is_above(run, other)
+    }
+  }
+}
+
+pub spec fn Opening.has_two_takers(self, family: Family) -> Bool {
+  any first in @ledger.spans {
+    any second in @ledger.spans {
+      first.owner is :reader(one)
+        and second.owner is :reader(other)
+        and family.run_of(one) != family.run_of(other)
+    }
+  }
+}
+
 // The programs that have tried to read, even if they found nothing.
 pub fn Opening.readers(self) -> List<ProgramId> {
   claim every program: ProgramId { result.has(program) == @has_read(program) }

@@ -25,6 +25,14 @@ pub fn verdict(trace: Trace) -> Verdict {
     }
   }
 
+  // Nor when two programs took bytes from one opening, or it was handed on in any other way.
+  claim if result is :clear {
+    every account in trace.accounts {
+      not account.opening.has_two_takers(trace.family)
+        and not account.opening.is_handed_on(trace.family)
+    }
+  }
+
   // Nor is one given if only commands that can't be the loop read the list.
   claim if result is :clear {
     any account in trace.accounts {

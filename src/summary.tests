@@ -111,3 +111,80 @@ test "a quiet run is clear just when a likely loop tried to read" (
 
   expect write(trace).lines()[0] == expected
 }
+
+type Length = Int where 0 <= it <= 2
+
+// A read keeps that many bytes, and may take a block more and give it back.
+type Turn =
+  | fork(Choice)
+  | exec(Choice)
+  | step(Choice)
+  | read(Choice, Length, Bool)
+  | skip(Choice, Length)
+
+// `program` is the ticket's word for a run with its subshells.
+data Attempt { program: Int, kept: Int, is_read: Bool }
+
+fn has_started(starters: [Int?], first: Int, other: Int) -> Bool {
+  starters[other] is some(starter) and (starter == first or has_started(starters, first, starter))
+}
+
+fn is_handover(first: Attempt, later: Attempt, starters: [Int?]) -> Bool {
+  if first.kept == 0 or first.program == later.program { return false }
+  later.kept > 0 or (later.is_read and not has_started(starters, first.program, later.program))
+}
+
+test "a quiet run can't tell just when the list was handed on" (turns: List<Turn>) {
+  // The script reads another opening too, so the run is otherwise clear.
+  var trace = trace_of([:healthy]), opening = Opening.new(), attempts = List<Attempt>()
+  var programs: List<Int> = [0, 1], starters: List<Int?> = [none, 0]
+  for turn in turns {
+    index = match turn {
+      :fork(choice) | :exec(choice) | :step(choice) | :read(choice, _, _) | :skip(choice, _) =>
+        choice % programs.size
+    }
+
+    id = ProgramId(index)
+    program = programs[index]
+    position = opening.ledger.position
+    match turn {
+      :fork(_) => {
+        _ = trace.family.add_fork(id)
+        programs.push(program)
+      }
+      :step(_) => {
+        _ = trace.family.add_step(id, "bash job")
+        programs.push(program)
+      }
+      :exec(_) => {
+        _ = trace.family.add_exec(id, "job", "job")
+        programs.push(starters.size)
+        starters.push(program)
+      }
+      :read(_, kept, takes_block) => {
+        opening.note_read(id, 0)
+        if takes_block { opening.move_to(position + 9, :reader(id)) }
+        opening.move_to(position + kept, :reader(id))
+        attempts.push(Attempt { program, kept, is_read: true })
+      }
+      :skip(_, kept) => {
+        opening.note_seek(id, 0)
+        opening.move_to(position + kept, :reader(id))
+        attempts.push(Attempt { program, kept, is_read: false })
+      }
+    }
+
+    // A theft would hide the rest, so each turn is judged as if the run had ended there.
+    trace.accounts.truncate(1)
+    trace.accounts.push(Account(opening, "x".repeat(opening.ledger.passed()).bytes))
+    var expected = "No thief shared the list's file position."
+    for at, later in attempts {
+      if attempts[..at].any(first => is_handover(first, later, starters)) {
+        expected = "Can't tell: the list was handed from one program to another."
+      }
+    }
+
+    if not opening.thefts(trace.family).is_empty() { expected = "Something ate the input." }
+    expect write(trace).lines()[0] == expected
+  }
+}
