@@ -2,8 +2,6 @@
 
 ## Open questions about the spec
 - **Is a plain command "the script that I gave", as in `who-ate-the-input list cat list`?** We say no, since rule 8 outranks that. Nothing but its name tells such a command from an interpreter, so src/command.stet lists the usual ones. Any other command that's given as the script counts as one.
-- **Should a loop that breaks off get an all-clear?** Under `set -e`, a `grep` that swallows the list and finds nothing ends the script. The loop never comes back, so this looks like `{ read header; sort; } < list`. We say "No thief", exit with 0 and point `grep` out. We could say "Can't tell" whenever such a script fails.
-- **Who is the loop, when only siblings read?** We name nobody for `./prepare.sh; ./loop.sh` with one standard input, even if prepare.sh eats lines, or for a subshell that reads under `while line=$(next)`. Both may be called clear. The other way round, a wrapper that runs loop.sh and then reads the list itself has loop.sh named as the thief. We could say "Can't tell" for these, but then also for input that's handed on by design.
 - **Should an all-clear need more than the rule of thumb?** A command that isn't in src/command.stet, reads the list and starts a helper still counts as a loop. We could count only shells and known interpreters, and say "Can't tell" for the rest.
 - **Should other variables be pointed at the copy?** Only PWD and PATH are. If `HOME` or `SHOP_DIR` names the folder, a script that uses it changes real files, as it would by an absolute path.
 - **Should there be a limit on what a link brings into the copy?** There's none, so a link to /dev/shm or a network share copies all of it. Leaving a large one out would break a script that needs it.
@@ -17,6 +15,7 @@
 6. A script that itself read lines from under the loop is never listed among those that only held the list.
 7. The loop's own bytes and a thief's are never added into one row, and the rows add up to the list's size.
 8. There's no all-clear when only plain commands, such as `cat` or `sort`, read the list.
+9. There's no all-clear when two programs took bytes from one opening.
 
 ## Other rules
 - One run of a script appears once in "Started by", even if it replaces itself with a shell, as in `exec bash "$0"`.
@@ -27,7 +26,8 @@
 - For an all-clear, the script that was given is the first command, with any steps that launch it. In `timeout 60 ./monthly.sh`, that's `timeout`. A program has started another command if it or a subshell of it ran one, with or without `exec`. A subshell alone isn't one, and a seek isn't a try at reading. A plain command or a fork of one never counts as a loop, even if it starts a helper, as `sort --compress-program` does.
 - Bytes that a reader seeks back over, just after it took them, are given back, as with bash and `head`. Any other bytes that the position moves back over are uncertain.
 - Seeking forward takes bytes, as reading does. Linux's counter leaves out seeks and splices, so those are confirmed by the call's result. A seek to a fixed place takes all that it passes, even if a private process read some of it during that call. Asking where the position is takes nothing.
-- A command that reads after the loop's last read isn't a thief, as in `{ read header; sort; } < list`, or when the loop breaks off. The report points it out.
+- A command that reads after the loop's last read isn't a thief, as in `{ read header; sort; } < list`, or when the loop breaks off. The report points it out. Nor is one that reads before a loop that didn't start it, as in `sh prepare.sh; sh loop.sh`.
+- An opening that was handed on doesn't change the report on a run that has a thief or an uncertain byte, was stopped, or in which nobody tried to read.
 - A command that skips a header before the loop, as in `{ head -n 1; while read …; } < list`, is named, since the loop never sees that line.
 - A reader's unbroken stretch of bytes is judged as one. It's all stolen if the loop came back for more after it began.
 - A script comes back for more if a subshell of it does, as in `while line=$(next)`, or if it does so after `exec "$0"`.

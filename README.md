@@ -48,6 +48,14 @@ An all-clear needs the list to have been read, or tried, by the script that you 
 
 The rule is a guess: a script that reads the list itself and also loops over a pipe may still be called clear.
 
+An opening of the list was *handed on* if one program took bytes from it, and another program then took bytes too, or tried to read. A try that takes nothing doesn't count if the first program started the one that tried, directly or not. One run of a script and its subshells are one program, and two runs of a command are two. Bytes that were given back weren't taken.
+
+If any opening was handed on, a run that would have been clear, or had no loop, begins "Can't tell: the list was handed from one program to another", and exits with 3. Nobody is named, and no line is called lost. That's what you get when `grep -q` swallows the list and `set -e` then ends the loop, or when prepare.sh eats a line in `sh prepare.sh; sh loop.sh`. The rule has limits:
+
+- `{ read header; sort; } < list` gets "can't tell" too, though it's handed on by design.
+- One subshell that robs another may be called clear.
+- A wrapper that reads the list after its loop script has that script named as the thief.
+
 ## How it works
 It stops each of the script's processes at every system call, with ptrace. The kernel's `kcmp` says which descriptors share a position. Around each read, the jump in that position is compared with the growth of the reader's counter in /proc, and if they differ, the bytes are uncertain. A reader is a thief if a program that started it came back for more input afterward, by itself or through a subshell. src/linux.c makes the system calls that Stet lacks, and is trusted.
 
@@ -64,7 +72,7 @@ The proofs are about what's recorded: which calls were made, what was measured a
 - **The test copy (part of rule 5).** Every path at which the copy makes something begins with the temporary folder. So do the script's working folder and list, and the target of every link, unless that was judged to be a device. This is about how the paths are spelled. Where they really lead, judging devices, redirecting arguments and PATH, and removing the copy are only tested.
 - **Holders (rule 6).** A recorded holder is listed as only holding an opening unless it was a launcher, or something with its name has bytes there, or tried to read and may have had uncertain ones. Nobody else is listed.
 - **The table of bytes (rule 7).** Its rows add up to the list's size. Each has just one name's stolen bytes, one name's other bytes, one kind of uncertain bytes, or those that were never reached.
-- **The verdict (rule 8).** It's "thief" exactly when some opening has a theft. It's never "no thief" if a byte is uncertain, the run was cut short, or the only readers are plain commands, or commands that the script started and that started nothing. With no theft, doubt or stop, it is "no thief" if the given script or a subshell read the list. A run's exit code is 0 only for "no thief", and 1 only for "thief". Telling which commands are plain, and clearing a loop because it started a command, are only tested.
+- **The verdict (rules 8 and 9).** It's "thief" exactly when some opening has a theft. It's never "no thief" if a byte is uncertain, the run was cut short, two programs took bytes from one opening, or the only readers are plain commands, or commands that the script started and that started nothing. With no theft, doubt or stop, it's "handed on" exactly when some opening was and somebody tried to read. If none was, it is "no thief" if the given script or a subshell read the list. A run's exit code is 0 only for "no thief", and 1 only for "thief". Telling which commands are plain, and clearing a loop because it started a command, are only tested.
 
 For thieves, lines, holders and the table, the proofs stop at the report's rows, in src/findings.stet. They're worked out for every opening that has a theft or a doubt. Wording and printing them is only tested.
 
@@ -72,4 +80,4 @@ For thieves, lines, holders and the table, the proofs stop at the report's rows,
 The limits in package.stet keep the tool's own writes inside `$TMPDIR` and /tmp. They don't limit the script or the C. A check also stops the tool if bytes would go to a program that made no call on the list, or a program's parent is unknown.
 
 ## What's only tested
-The tracing and all of the C, the programs' names, the report's wording and advice, and that the copy is complete. The accounts, the lines, the printed thieves, holders and table, and the rule for an all-clear are compared with simple models on generated input. On generated tangles of links, writing all over the copy changes no real file. The scripts in test/ run real loops in sh and bash, with threads, racing readers, private processes and signals, and launch scripts in 15 ways. It has only been run on x86-64.
+The tracing and all of the C, the programs' names, the report's wording and advice, and that the copy is complete. The accounts, the lines, the printed thieves, holders and table, and the rules for an all-clear and for handing on are compared with simple models on generated input. On generated tangles of links, writing all over the copy changes no real file. The scripts in test/ run real loops in sh and bash, with threads, racing readers, private processes and signals, and launch scripts in 15 ways. It has only been run on x86-64.

@@ -144,6 +144,24 @@ fn Opening.came_back_after(self, program: ProgramId, step: Int) -> Bool {
   @users.get(program)?.last_read_step is some(latest) and latest > step
 }
 
+pub fn Opening.was_handed_on(self, family: Family) -> Bool {
+  claim result == @is_handed_on(family)
+
+  takings = @ledger.spans.filter_map(span => {
+    :reader(taker) = span.owner else return none
+    Taking { run: family.get(taker).run, step: span.step }
+  })
+
+  first = takings.min_by(taking => taking.step) else return false
+  takings.any(taking => taking.run != first.run) or @users.keys().any(other => {
+    @came_back_after(other, first.step)
+      and family.get(other).run != first.run
+      and not family.ancestors(other).has(first.run)
+  })
+}
+
+data Taking { run: ProgramId, step: Int }
+
 // For each run that tried to read, the part of it that did so last.
 fn Opening.last_readers(self, family: Family) -> Map<ProgramId, ProgramId> {
   claim @are_last_readers(result, family)
@@ -167,8 +185,8 @@ spec fn Opening.are_last_readers(self, found: Map<ProgramId, ProgramId>, family:
   }
 }
 
-// Taking bytes is theft if whatever started the taker came back for more. If nothing did, the input
-// was handed on, as in `{ read header; sort; } < list`.
+// Taking bytes is theft if whatever started the taker came back for more. If nothing did, it may be
+// by design, as in `{ read header; sort; } < list`.
 fn Opening.theft_of(
   self,
   span: Span,

@@ -10,6 +10,7 @@ pub table Verdict | exit_code: u8 | headline: Str {
   stopped         | 3             | "Can't tell: the script was stopped before any theft was certain."
   unread          | 3             | "Can't tell: nothing was seen reading the list."
   no_loop         | 3             | "Can't tell: no loop was seen reading the list."
+  handed_on       | 3             | "Can't tell: the list was handed from one program to another."
   doubtful        | 3             | "Can't tell: some bytes couldn't be assigned to a reader."
 }
 
@@ -42,14 +43,22 @@ pub fn verdict(trace: Trace) -> Verdict {
     }
   }
 
-  // A run that was cut short gets none. Otherwise a loop that lost nothing does.
+  // A run that was cut short gets none. Otherwise a loop that kept the list to itself does.
   claim if result is :clear { not trace.was_stopped }
-  claim result is :clear | :thief
+  claim result is :clear | :thief | :handed_on
     or trace.was_stopped
     or trace.accounts.any(account => account.opening.has_doubt())
     or every account in trace.accounts {
       every reader in account.opening.readers() { not trace.family.is_script_or_subshell(reader) }
     }
+
+  // Handing on is reported just where the verdict would otherwise be :clear or :no_loop.
+  claim (result is :handed_on)
+    == (trace.accounts.any(account => account.opening.is_handed_on(trace.family))
+      and trace.accounts.any(account => not account.opening.readers().is_empty())
+      and not trace.accounts.any(account => account.opening.has_doubt())
+      and not trace.was_stopped
+      and result is not :thief)
 
   if trace.accounts.any(account => not account.opening.thefts(trace.family).is_empty()) {
     :thief
@@ -59,6 +68,8 @@ pub fn verdict(trace: Trace) -> Verdict {
     :doubtful
   } else if trace.accounts.all(account => account.opening.readers().is_empty()) {
     :unread
+  } else if trace.accounts.any(account => account.opening.was_handed_on(trace.family)) {
+    :handed_on
   } else {
     loops = trace.family.likely_loops()
     has_seen_loop =
@@ -89,6 +100,7 @@ pub fn write(trace: Trace) -> Text {
 
   if not loners.is_empty() { paragraphs.push(describe_loners(loners)) }
   if outcome is :no_loop or (outcome is :clear and shared_count == 0) { paragraphs.push(pipe_hint) }
+  if outcome is :handed_on { paragraphs.push(handed_on_hint) }
   if outcome is :unread { paragraphs.push(stdin_hint) }
   if trace.has_seen_real_list { paragraphs.push(real_list_warning) }
   if trace.was_stopped {
@@ -121,6 +133,9 @@ fn describe_loners(loners: Map<Text, Tally>) -> Text {
 }
 
 const stdin_hint = "If you run the script as in `script < list`, try again with --stdin."
+
+const handed_on_hint =
+  "If one of them isn't meant to read the list, add </dev/null to it, and try again."
 
 const pipe_hint = """
   A pipe has no file position to track. If the loop is fed as in `cat list | while …`,

@@ -1,14 +1,14 @@
 import ./ledger { ProgramId }
 import ./opening { Opening }
 
-type Story = healthy | robbed | unexplained
+type Story = healthy | robbed | unexplained | handed_on
 
 fn account_of(story: Story) -> Account {
   script = ProgramId(0)
   child = ProgramId(1)
   var opening = Opening.new()
   match story {
-    :healthy => {}
+    :healthy | :handed_on => {}
     :robbed => {
       opening.note_read(child, 0)
       opening.move_to(2, :reader(child))
@@ -18,7 +18,12 @@ fn account_of(story: Story) -> Account {
 
   opening.note_read(script, 0)
   opening.move_to(4, :reader(script))
-  Account(opening, "a\nb\n".bytes)
+  if story is :handed_on {
+    opening.note_read(child, 0)
+    opening.move_to(6, :reader(child))
+  }
+
+  Account(opening, "a\nb\nc\n".bytes)
 }
 
 fn trace_of(stories: [Story], was_stopped: Bool = false) -> Trace {
@@ -36,12 +41,20 @@ test "a theft outweighs everything, and only a whole, certain run is clear" {
   expect verdict(trace_of([:healthy, :healthy])) == :clear
 }
 
+test "handing on outweighs only an all-clear, or having seen no loop" {
+  expect verdict(trace_of([:healthy, :handed_on, :healthy])) == :handed_on
+  expect verdict(trace_of([:handed_on, :robbed])) == :thief
+  expect verdict(trace_of([:handed_on, :unexplained])) == :doubtful
+  expect verdict(trace_of([:handed_on], was_stopped: true)) == :stopped
+}
+
 test "every opening is in the report" (stories: List<Story>) {
   text = write(trace_of(stories))
   expect text.count("Likely thief: cat") == stories.count(story => story is :robbed)
   expect text.count("Lines in doubt") == stories.count(story => story is :unexplained)
   healthy = stories.count(story => story is :healthy)
   expect text.contains(" in {healthy} opening") == (healthy > 0)
+  expect text.count("on purpose: cat") == stories.count(story => story is :handed_on)
 }
 
 type Choice = Int where 0 <= it <= 5

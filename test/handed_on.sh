@@ -87,3 +87,41 @@ Where the list's 30 bytes went:
 
 The script exited with 0.
 END
+
+script peek '#!/usr/bin/env perl' 'sysseek STDIN, -sysread(STDIN, $block, 99), 1'
+script skip '#!/usr/bin/env perl' 'sysseek STDIN, 6, 1'
+script again.sh '#!/usr/bin/env bash' 'read -r line || exit 0' 'exec "$0"'
+script send.sh '#!/bin/sh' 'cat' 'exit 0'
+script prepare.sh '#!/bin/sh' 'read -r answer'
+loop='while read -r line; do :; done'
+
+# gives CODE COMMANDS runs them with the list as their input.
+gives() { check "$shell: $2" "$1" list "$shell" -c "{ $2; } < list; exit 0"; }
+
+for shell in sh bash; do
+  # Two runs are two programs, and a seek takes bytes as a read does.
+  for commands in 'head -n 1; head -n 1' './prepare.sh; ./prepare.sh' 'read -r line; ./skip' \
+    'cat; cat' './prepare.sh; ./peek' 'read -r line; exec sort'; do
+    gives 3 "$commands"
+    says 'handed from one program to another'
+  done
+
+  gives 0 "./peek; $loop"
+  gives 0 'read -r line; ./peek'
+  gives 0 "($loop); ./send.sh"
+  check "$shell: a script that replaces itself" 0 --stdin list "$shell" again.sh
+
+  # The limits that README.md gives.
+  gives 0 'while line=$(read -r it && echo "$it"); do (read -r answer); done'
+  gives 1 "./again.sh; read -r line"
+  says 'Likely thief: again.sh'
+done
+
+check "seeks alone" 3 list sh -c '{ ./skip; ./skip; } < list; exit 0'
+says 'nothing was seen reading the list'
+never_says 'If one of them'
+
+check "the advice comes where that about pipes would" 3 list sh -c \
+  "{ read -r header; sort; } < list; wc -l '$PWD/list'"
+[ "$(grep -oE '^(Where|Read|If one|A pipe|Careful)' "$out" | xargs)" = 'Where Read If one Careful' ] ||
+  fail "expected other paragraphs"

@@ -31,7 +31,7 @@ looks_up() {
   [ "$growth" -lt 70000 ] || fail "the peak grew by $growth KB"
 }
 
-looks_up 'read -r header; head -n 1' 0
+looks_up 'read -r header; head -n 1' 3
 looks_up 'head -n 1; read -r line' 1
 looks_up 'read -r line; perl -e "sysseek STDIN, 0, 0"' 3
 looks_up 'read -r line; sleep 0' 0

@@ -41,8 +41,14 @@ The script exited with 0.
 END
 
 check "plain commands that share the list" 3 list sh -c '{ head -n 1; sort; } < list; true'
-says 'no loop was seen'
+says 'handed from one program to another'
 says '24  sort'
+never_says 'A pipe has no file position'
+
+check "plain commands that share it, where one only holds it" 3 list sh -c \
+  '{ head -n 1; sleep 0; } < list; true'
+says 'no loop was seen'
+says 'to take any: sleep'
 says 'A pipe has no file position'
 
 check "a shell that turns into a plain command" 3 list bash -c 'exec cat list'

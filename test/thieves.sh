@@ -95,7 +95,8 @@ for change in 'sort -r list > new; mv new list; name=list' 'mv list busy; name=b
   says '3  INV-3'
 done
 
-check "input that's handed on" 0 list sh -c '{ read -r header; sort; } < list'
+check "input that's handed on" 3 list sh -c '{ read -r header; sort; } < list'
+says 'handed from one program to another'
 says '24  sort'
 says 'maybe on purpose: sort'
 
