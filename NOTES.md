@@ -3,7 +3,6 @@
 ## Open questions about the spec
 - **Is a plain command "the script that I gave", as in `who-ate-the-input list cat list`?** We say no, since rule 8 outranks that. Nothing but its name tells such a command from an interpreter, so src/command.stet lists the usual ones. Any other command that's given as the script counts as one.
 - **Should an all-clear need more than the rule of thumb?** A command that isn't in src/command.stet, reads the list and starts a helper still counts as a loop. We could count only shells and known interpreters, and say "Can't tell" for the rest.
-- **Should other variables be pointed at the copy?** Only PWD and PATH are. If `HOME` or `SHOP_DIR` names the folder, a script that uses it changes real files, as it would by an absolute path.
 - **Should there be a limit on what a link brings into the copy?** There's none, so a link to /dev/shm or a network share copies all of it. Leaving a large one out would break a script that needs it.
 
 ## Rules that must always hold
@@ -16,6 +15,7 @@
 7. The loop's own bytes and a thief's are never added into one row, and the rows add up to the list's size.
 8. There's no all-clear when only plain commands, such as `cat` or `sort`, read the list.
 9. There's no all-clear when two programs took bytes from one opening.
+10. A script that reaches its folder through an inherited variable that names it changes none of my real files.
 
 ## Other rules
 - One run of a script appears once in "Started by", even if it replaces itself with a shell, as in `exec bash "$0"`.
@@ -40,4 +40,7 @@
 - The list may be a link to a file elsewhere, but it's refused if it's in a linked folder that's outside this one.
 - The run lasts until the script's background jobs have ended too.
 - The copy is made in `$TMPDIR` or /tmp, and removed afterward, even if the script made parts of it read-only. What a link leads to is copied too. Sockets, devices, unreadable files, broken links and links to a folder above are left out, with a warning. A link to a device in /dev is kept, and so is one to a descriptor, such as /dev/stdout. /dev/shm is copied like any other folder.
-- An argument that's the full path of something in the folder is pointed at the copy, even if it's new, is in a new folder or is a link. So is one after `=` or a short option, as in `--out=/shop/sent` or `-o/shop/sent`, and each folder in PATH. No other variable is changed, apart from PWD.
+- An argument that's the full path of something in the folder is pointed at the copy, even if it's new, is in a new folder or is a link. So is one after `=` or a short option, as in `--out=/shop/sent` or `-o/shop/sent`.
+- A part of a variable is pointed at the copy even if it isn't meant as a path, as in `https://shop/list` when the folder is /shop, or names something that was left out, such as a socket.
+- If none of a variable's parts leads into the copy, and its first colon is in the name of an existing file or folder, it's taken as one path. So rule 10 holds for a folder called /home/shop:2027.
+- PWD always names the copy, even if it wasn't inherited.

@@ -36,7 +36,15 @@ pub fn FakeLinux.read_bytes(edit self, task: Int, descriptor: Int, wanted: Int) 
 }
 
 pub FakeLinux is Linux {
-  fn start(self, _words: [List<u8>], _folder: [u8], _search_path: [u8], _input: [u8]) -> TaskId {
+  fn variables(self) -> List<List<u8>> { [] }
+
+  fn start(
+    self,
+    _words: [List<u8>],
+    _folder: [u8],
+    _variables: [List<u8>],
+    _input: [u8],
+  ) -> TaskId {
     1
   }
 

@@ -38,11 +38,24 @@ static bool is_out_of_sight(void) {
   return errno == ESRCH || errno == ENOENT || errno == EBADF || errno == EACCES || errno == EPERM;
 }
 
-// Arguments and paths come from the command line and the file system, so they have no zero byte.
+// Arguments, variables and paths all come from the kernel, so they have no zero byte.
 static char *c_string(Bytes bytes) {
   char *string = stet_allocate(bytes.size + 1);
   if (bytes.size > 0) memcpy(string, bytes.data, bytes.size);
   return string;
+}
+
+// The array ends with a null pointer.
+static char **c_strings(BytesList list) {
+  char **strings = stet_allocate((list.size + 1) * sizeof *strings);
+  for (size_t i = 0; i < list.size; i++) strings[i] = c_string(list.data[i]);
+  return strings;
+}
+
+static BytesList linux_variables(void) {
+  BytesList variables = {0};
+  for (char **entry = environ; *entry; entry++) stet_push(&variables, stet_bytes(*entry, strlen(*entry)));
+  return variables;
 }
 
 static void mask_alarm(int how) {
@@ -86,13 +99,13 @@ static bool can_inspect_descriptors(void) {
 }
 
 // Runs in the child, once it's traced. It returns only if it fails.
-static void become_script(char **words, const char *folder, const char *search_path, const char *input) {
+static void become_script(char **words, const char *folder, char **variables, const char *input) {
   sigset_t no_signals;
   sigemptyset(&no_signals);
   signal(SIGPIPE, SIG_DFL);
   sigprocmask(SIG_SETMASK, &no_signals, NULL);
+  environ = variables;
   if (chdir(folder) < 0 || setenv("PWD", folder, 1) < 0 || dup2(2, 1) < 0) return;
-  if (*search_path && setenv("PATH", search_path, 1) < 0) return;
   if (*input) {
     int descriptor = open(input, O_RDONLY | O_CLOEXEC);
     if (descriptor < 0 || dup2(descriptor, 0) < 0) return;
@@ -115,11 +128,10 @@ static bool reaches_exec(pid_t child) {
   }
 }
 
-static StetOutcome linux_start(BytesList words, Bytes folder, Bytes search_path, Bytes input,
+static StetOutcome linux_start(BytesList words, Bytes folder, BytesList variables, Bytes input,
                                StetOutcome ok(int64_t result)) {
-  char **arguments = stet_allocate((words.size + 1) * sizeof *arguments);
-  for (size_t i = 0; i < words.size; i++) arguments[i] = c_string(words.data[i]);
-  char *folder_path = c_string(folder), *search = c_string(search_path), *input_path = c_string(input);
+  char **arguments = c_strings(words), **environment = c_strings(variables);
+  char *folder_path = c_string(folder), *input_path = c_string(input);
 
   if (!can_inspect_descriptors()) return fail_in("this system won't let descriptors be compared");
   if (!start_alarm()) return fail_in("timer");
@@ -137,7 +149,7 @@ static StetOutcome linux_start(BytesList words, Bytes folder, Bytes search_path,
     // The runtime makes its process private, and only root could trace a copy of that.
     prctl(PR_SET_DUMPABLE, 1);
     if (write(gate[0], "", 1) == 1 && read(gate[0], &byte, 1) == 1)
-      become_script(arguments, folder_path, search, input_path);
+      become_script(arguments, folder_path, environment, input_path);
     *child_error = errno;
     _exit(127);
   }

@@ -28,10 +28,14 @@ pub data FileId { device: u64, inode: u64 }
 pub data Borrowed { descriptor: Int }
 
 pub port Linux {
+  // Our own environment, in order and byte for byte. An entry is usually NAME=VALUE. Env would hide
+  // some of them.
+  variables() readonly -> List<List<u8>>
+
   // Starts a traced program in `folder`, with `input` as its standard input unless that's empty.
-  // It gets `search_path` as its PATH, unless that's empty, and is looked up there. Its standard
-  // output goes to our standard error. Its first event is `:executed`.
-  start(words: [List<u8>], folder: [u8], search_path: [u8], input: [u8]) -> TaskId
+  // It gets just these variables and its PWD, and is looked up in their PATH. Its standard output
+  // goes to our standard error. Its first event is `:executed`.
+  start(words: [List<u8>], folder: [u8], variables: [List<u8>], input: [u8]) -> TaskId
     fails glue.LibraryError
 
   // Waits up to 50 ms for tasks to stop. Returns none once every task has ended.

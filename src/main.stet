@@ -60,7 +60,7 @@ fn investigate(options: Options) -> Trace {
     trace = tracer.run(Job {
       words,
       folder: copied.folder(),
-      search_path: copied.redirect_each(Env.get("PATH")?.text() else ""),
+      variables: tracer.inherited_variables().map(variable => copied.redirect_variable(variable)),
       list,
       is_list_on_stdin: options.stdin,
       timeout: options.timeout,

@@ -76,9 +76,19 @@ pub fn TestCopy.redirect(self, word: Str) -> Text {
   option + (@copy_of(word[start..]) else return word)
 }
 
-// Does the same for each folder in a list such as PATH, so that it's the copy's scripts that run.
-pub fn TestCopy.redirect_each(self, search_path: Str) -> Text {
-  search_path.split(':').map(folder => @redirect(folder)).join(":")
+// Does the same for each part between the colons of a variable, which is given as NAME=VALUE.
+pub fn TestCopy.redirect_variable(self, variable: Str) -> Text {
+  (name, some(value)) = variable.cut('=') else return variable
+  by_parts = value.split(':').map(part => @redirect(part)).join(":")
+  is_one_path = by_parts == value and has_colon_in_name(value)
+  "{name}={if is_one_path { @redirect(value) } else { by_parts }}"
+}
+
+// Whether it's a full path whose first colon is in an existing name, as in /home/shop:2027/list.
+fn has_colon_in_name(text: Str) -> Bool {
+  colon = text.find(':') else return false
+  path = text[..colon + text[colon..].find_or_end('/')]
+  path.starts_with("/") and (io.exists(as_path(path)) catch _ { false })
 }
 
 // A path may be an option's value, as in --out=/shop/sent or -o/shop/sent.

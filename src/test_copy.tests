@@ -55,8 +55,30 @@ test "an argument is redirected by where it leads, and not by how it's spelled" 
 
 test "only the folder's own entries in PATH are changed" {
   write("/shop/bin/send", "one")
-  expect make("/shop", "/tmp/t").redirect_each(":/usr/bin:/shop/bin::bin:")
-    == ":/usr/bin:/tmp/t/copy/shop/bin::bin:"
+  expect make("/shop", "/tmp/t").redirect_variable("PATH=:/usr/bin:/shop/bin::bin:")
+    == "PATH=:/usr/bin:/tmp/t/copy/shop/bin::bin:"
+}
+
+test "a colon that's part of a name doesn't hide the folder" {
+  write("/shop:2027/list", "one")
+  io.make_folders("/tmp")
+  make_link("/shop:2027", at: "/tmp/a:b:c")
+  made = make("/shop:2027", "/tmp/t")
+  expect made.redirect_variable("OUT={each("/shop:2027", "/tmp/a:b:c")}/new")
+    == "OUT=/tmp/t/copy/shop:2027/new"
+}
+
+test "a list of paths that are all outside the folder isn't taken for one path inside it" {
+  write("/shop/list", "one")
+  expect make("/shop", "/tmp/t").redirect_variable("LIBS=/shop/..:/lib") == "LIBS=/shop/..:/lib"
+}
+
+test "a variable that doesn't name the folder keeps its bytes" (pieces: List<List<u8>>) {
+  write("/shop/list", "one")
+  bytes = concat(["NAME=", pieces.join(":/".bytes)])
+  if bytes.contains("shop") { return }
+  redirected = make("/shop", "/tmp/t").redirect_variable(system.decode_file_name(bytes))
+  expect system.raw_name_bytes(redirected) == bytes
 }
 
 test "the copy isn't copied into itself" {

@@ -13,7 +13,7 @@ import ./watch { ListPaths, Watch }
 pub data Job {
   words: List<Text>,
   folder: Text,
-  search_path: Text,  // the script's PATH
+  variables: List<Text>,  // the script's environment
   list: ListPaths,
   is_list_on_stdin: Bool,
   timeout: Duration?,
@@ -39,12 +39,18 @@ type Tracer {
   has_said_waiting: Bool = false,
 }
 
+// The variables that we were given, as a job takes them.
+pub fn inherited_variables() -> List<Text> {
+  Linux.variables().map(variable => system.decode_file_name(variable))
+}
+
 // Returns once every descendant has ended. A cancel or the timeout kills them.
 pub fn run(job: Job) -> Trace {
   words = job.words.map(word => system.raw_name_bytes(word))
   input = system.raw_name_bytes(if job.is_list_on_stdin { job.list.copied } else { "" })
   folder = system.raw_name_bytes(job.folder)
-  script = Linux.start(words, folder, system.raw_name_bytes(job.search_path), input)
+  variables = job.variables.map(variable => system.raw_name_bytes(variable))
+  script = Linux.start(words, folder, variables, input)
   var tracer = Tracer { script, watch: Watch.new(job.list) }
   started = Clock.monotonic()
   var last_tick = started
