@@ -106,9 +106,13 @@ fn TestCopy.copy_of(self, path: Str) -> Text? {
   @counterpart(resolve_existing_part(path))
 }
 
+// Linux refuses a path that's longer than this.
+const max_path_size = 4096
+
 // Resolves as much of a full path as it can. The rest may be new, or may not be a path at all.
 fn resolve_existing_part(path: Str) -> Text {
   var end = path.size
+  if end > max_path_size { end = path.bytes[..max_path_size + 1].find_last('/') else 0 }
   while end > 0 {
     resolved = io.real_path(as_path(path[..end])) catch _ {
       end = path[..end].find_last('/') else 0

@@ -37,6 +37,13 @@ looks_up 'read -r line; perl -e "sysseek STDIN, 0, 0"' 3
 looks_up 'read -r line; sleep 0' 0
 looks_up 'read -r line' 0
 
+# Each of these is nearly as long as a variable can be, and has a slash for nearly every byte.
+(
+  for name in A B C D E F G H; do export "$name=$PWD/new$(printf '%0130000d' 0 | tr 0 /)"; done
+  check "long variables that look like paths" 3 list sh -c 'test "$D" = "$PWD${D#"$PWD"}"'
+  says 'exited with 0'
+)
+
 ulimit -n 100
 seq 300 > short
 check "more openings than descriptors" 0 short bash -c \
