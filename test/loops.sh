@@ -92,5 +92,26 @@ for command in 'tar -I cat -cf backup list' 'split --filter=cat list' \
   says 'no loop was seen'
 done
 
+# These send the list, with a helper. A shell stands in for each, since they need a server.
+script monthly.sh 'for name in mail mailx rsync scp ssh; do' '  cp /bin/sh $name' \
+  "  ./\$name -c 'read -r first < list; sleep 0; true'" 'done' "$piped" 'exit 0'
+check "commands that send the list" 3 list sh monthly.sh
+prints <<'END'
+Can't tell: no loop was seen reading the list.
+
+Read the list separately, sharing with nobody:
+  mail: 6 bytes in 1 opening
+  mailx: 6 bytes in 1 opening
+  rsync: 6 bytes in 1 opening
+  scp: 6 bytes in 1 opening
+  ssh: 6 bytes in 1 opening
+  cat: 30 bytes in 1 opening
+
+A pipe has no file position to track. If the loop is fed as in `cat list | while …`,
+change it to `while …; done < list`, and try again.
+
+The script exited with 0.
+END
+
 cp quiet.sh sort
 check "a script called sort" 0 list ./sort
