@@ -1,9 +1,7 @@
 # Notes
 
 ## Open questions about the spec
-- **Is a plain command "the script that I gave", as in `who-ate-the-input list cat list`?** We say no, since rule 8 outranks that. Nothing but its name tells such a command from an interpreter, so src/command.stet lists the usual ones. Any other command that's given as the script counts as one.
-- **Should an all-clear need more than the rule of thumb?** A command that isn't in src/command.stet, reads the list and starts a helper still counts as a loop. We could count only shells and known interpreters, and say "Can't tell" for the rest.
-- **Should there be a limit on what a link brings into the copy?** There's none, so a link to /dev/shm or a network share copies all of it. Leaving a large one out would break a script that needs it.
+None.
 
 ## Rules that must always hold
 1. Processes that opened the list separately are never treated as sharing a position.
@@ -39,7 +37,7 @@
 - A line is shown as it stood when its opening was first read. That's so even if the script rewrites it in place meanwhile. The list may be renamed, or saved again under its name. A copy or a hard link under another name isn't tracked, and nor is a list that's saved again and then renamed.
 - The list may be a link to a file elsewhere, but it's refused if it's in a linked folder that's outside this one.
 - The run lasts until the script's background jobs have ended too.
-- The copy is made in `$TMPDIR` or /tmp, and removed afterward, even if the script made parts of it read-only. What a link leads to is copied too. Sockets, devices, unreadable files, broken links and links to a folder above are left out, with a warning. A link to a device in /dev is kept, and so is one to a descriptor, such as /dev/stdout. /dev/shm is copied like any other folder.
+- The copy is made in `$TMPDIR` or /tmp, and removed afterward, even if the script made parts of it read-only. Sockets, devices, unreadable files, broken links and links to a folder above are left out, with a warning. A link to a device in /dev is kept, and so is one to a descriptor, such as /dev/stdout. /dev/shm is copied like any other folder.
 - An argument that's the full path of something in the folder is pointed at the copy, even if it's new, is in a new folder or is a link. So is one after `=` or a short option, as in `--out=/shop/sent` or `-o/shop/sent`.
 - A part of a variable is pointed at the copy even if it isn't meant as a path, as in `https://shop/list` when the folder is /shop, or names something that was left out, such as a socket.
 - If none of a variable's parts leads into the copy, and its first colon is in the name of an existing file or folder, it's taken as one path. So rule 10 holds for a folder called /home/shop:2027.

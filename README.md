@@ -36,9 +36,9 @@ The script's own output goes to standard error, and the report to standard outpu
 
 The form is `who-ate-the-input [--stdin] [--timeout 30s] LIST SCRIPT [ARGUMENT...]`, run from a folder that has the list in it or below it. Use `--stdin` if you run the script as `script < list`. At the timeout or Ctrl-C, it stops the script and reports what it has seen. It exits with 0 if there's no thief, 1 if there is, 2 if it couldn't run, and 3 if it can't tell.
 
-**The script really runs.** The test copy is the whole working folder, and isn't a sandbox, so mail is sent, servers are called, and an absolute path in the script leads to the real file.
+**The script really runs.** The test copy is the whole working folder, and isn't a sandbox, so mail is sent, servers are called, and an absolute path in the script leads to the real file. What a link in the folder leads to is copied whole, however large it is, so a link to a network share copies all of it.
 
-An argument that's the full path of something in the folder is pointed at the copy. So is each part between the colons of every inherited variable, such as PATH, HOME or SHOP_DIR. All else in the environment reaches the script byte for byte. A variable that names a folder above yours is left alone, so `cd ~/shop` still reaches the real folder when HOME is above it.
+An argument that's the full path of something in the folder is pointed at the copy. So is each part between the colons of every inherited variable, such as PATH, HOME or SHOP_DIR, and PWD is set to the copy. All else in the environment reaches the script byte for byte. A variable that names a folder above yours is left alone, so `cd ~/shop` still reaches the real folder when HOME is above it.
 
 ## Names
 A program is called by its whole file name, without its folder. A script is called by its own file name when it's run directly, when its first line goes through `env` to any interpreter, and when it's the first argument of `sh`, `dash` or `bash`. Anything else, such as `bash -c …`, `bash -x monthly.sh` or `perl confirm.pl`, keeps the command's name.
@@ -48,7 +48,7 @@ In "Where the list's bytes went", stolen bytes never share a row with other byte
 ## When it can't tell
 An all-clear needs the list to have been read, or tried, by the script that you gave, by a subshell, or by a program that started another command. Otherwise the report begins "Can't tell: no loop was seen reading the list", and the exit code is 3. That's what you get for `cat list | while …`, since a pipe has no file position, and for a loop over a sorted copy. A common plain command, such as `cat` or `sort`, never counts, even if you give it as the script or it starts a helper.
 
-The rule is a guess: a script that reads the list itself and also loops over a pipe may still be called clear.
+The rule is a guess: a script that reads the list itself and also loops over a pipe may still be called clear. And only the names in src/command.stet are plain, so any other command counts as a loop if you give it as the script, or it reads the list and starts a helper.
 
 An opening of the list was *handed on* if one program took bytes from it, and another program then took bytes too, or tried to read. A try that takes nothing doesn't count if the first program started the one that tried, directly or not. One run of a script and its subshells are one program, and two runs of a command are two. Bytes that were given back weren't taken.
 
@@ -74,7 +74,7 @@ The proofs are about what's recorded: which calls were made, what was measured a
 - **The test copy (part of rule 5).** Every path at which the copy makes something begins with the temporary folder. So do the script's working folder and list, and the target of every link, unless that was judged to be a device. This is about how the paths are spelled. Where they really lead, judging devices, redirecting arguments and variables (rule 10), and removing the copy are only tested.
 - **Holders (rule 6).** A recorded holder is listed as only holding an opening unless it was a launcher, or something with its name has bytes there, or tried to read and may have had uncertain ones. Nobody else is listed.
 - **The table of bytes (rule 7).** Its rows add up to the list's size. Each has just one name's stolen bytes, one name's other bytes, one kind of uncertain bytes, or those that were never reached.
-- **The verdict (rules 8 and 9).** It's "thief" exactly when some opening has a theft. It's never "no thief" if a byte is uncertain, the run was cut short, two programs took bytes from one opening, or the only readers are plain commands, or commands that the script started and that started nothing. With no theft, doubt or stop, it's "handed on" exactly when some opening was and somebody tried to read. If none was, it is "no thief" if the given script or a subshell read the list. A run's exit code is 0 only for "no thief", and 1 only for "thief". Telling which commands are plain, and clearing a loop because it started a command, are only tested.
+- **The verdict (rules 8 and 9).** It's "thief" exactly when some opening has a theft. It's never "no thief" if a byte is uncertain, the run was cut short, two programs took bytes from one opening, or the only readers are plain commands, or commands that the script started and that started nothing. With no theft, doubt or stop, it's "handed on" exactly when some opening was and somebody tried to read. If none was handed on, it is "no thief" if the given script or a subshell read the list. A run's exit code is 0 only for "no thief", and 1 only for "thief". Telling which commands are plain, and clearing a loop because it started a command, are only tested.
 
 For thieves, lines, holders and the table, the proofs stop at the report's rows, in src/findings.stet. They're worked out for every opening that has a theft or a doubt. Wording and printing them is only tested.
 
@@ -82,4 +82,4 @@ For thieves, lines, holders and the table, the proofs stop at the report's rows,
 The limits in package.stet keep the tool's own writes inside `$TMPDIR` and /tmp. They don't limit the script or the C. A check also stops the tool if bytes would go to a program that made no call on the list, or a program's parent is unknown.
 
 ## What's only tested
-The tracing and all of the C, the programs' names, the report's wording and advice, and that the copy is complete. The accounts, the lines, the printed thieves, holders and table, and the rules for an all-clear and for handing on are compared with simple models on generated input. On generated tangles of links, writing all over the copy changes no real file. An environment of odd names and values is compared byte for byte with what the script gets. The scripts in test/ run real loops in sh and bash, with threads, racing readers, private processes and signals, and launch scripts in 15 ways. It has only been run on x86-64.
+The tracing and all of the C, the programs' names, the report's wording and advice, and that the copy is complete. The accounts, the lines, the printed thieves, holders and table, and the rules for an all-clear and for handing on are compared with simple models on generated input. On generated tangles of links, writing all over the copy changes no real file. An environment of odd names and values is compared byte for byte with what the script gets. Each plain command's name is tested. The scripts in test/ run real loops in sh and bash, with threads, racing readers, private processes and signals, and launch scripts in 15 ways. It has only been run on x86-64.
