@@ -1,7 +1,7 @@
 # Notes
 
 ## Open questions about the spec
-None.
+- Has a program read a pipe to its end if its only try found the end at once? For now it counts as a loop only if another part of its run read that pipe a byte at a time, as in `while line=$(next)`. Its row then shows its own bytes, which may be 0.
 
 ## Rules that must always hold
 1. Processes that opened the list separately are never treated as sharing a position.
@@ -14,6 +14,11 @@ None.
 8. There's no all-clear when only plain commands, such as `cat` or `sort`, read the list.
 9. There's no all-clear when two programs took bytes from one opening.
 10. A script that reaches its folder through an inherited variable that names it changes none of my real files.
+11. Every byte that's read from a followed pipe is assigned to one reader or marked uncertain, and two pipes are never treated as one.
+12. Following a pipe never changes what goes through it, or keeps the script from ending.
+13. Following pipes never changes who is named for an opening of the list, or its lost lines.
+
+Rules 3, 4, 6, 7 and 9 hold for a followed pipe as for an opening. Its size is what was read from it.
 
 ## Other rules
 - One run of a script appears once in "Started by", even if it replaces itself with a shell, as in `exec bash "$0"`.
@@ -42,3 +47,11 @@ None.
 - A part of a variable is pointed at the copy even if it isn't meant as a path, as in `https://shop/list` when the folder is /shop, or names something that was left out, such as a socket.
 - If none of a variable's parts leads into the copy, and its first colon is in the name of an existing file or folder, it's taken as one path. So rule 10 holds for a folder called /home/shop:2027.
 - PWD always names the copy, even if it wasn't inherited.
+- A program has the list once a call has given it a byte of it, even one that it gives back. `pread` and `mmap` count. A seek or a try that finds nothing doesn't, and a script that replaces itself starts again without it.
+- If a pipe becomes followed, those who have already read from it have the list from then on, and so do the subshells that they've made since.
+- A pipe is followed from the start of the write, even if its readers have gone. A pipe that the script got from outside, such as its own output, is never followed, and nor is one that only a private or 32-bit process writes the list to.
+- A pipe or a loop was first read when a read first came back with bytes or the end, and not when it began to wait.
+- As with an opening, a command that was started before anybody tried to read a pipe isn't listed as holding it.
+- Reads of a pipe take turns while it has bytes. Nobody waits at an empty one, and reads that then overlap are uncertain if more than one of them gets bytes.
+- If bytes leave a pipe unseen, they're uncertain, and so is all that was read since the pipe was last counted. It can't be counted during a write, so with a long list that may take in the loop's own lines.
+- A byte of a pipe whose text couldn't be seen is shown as `?`, and lines may then be miscounted. That takes both a writer and a reader that can't be copied, as with `splice` at both ends of a long list. The start of a line of over a megabyte may be shown that way too.
