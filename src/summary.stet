@@ -86,20 +86,19 @@ pub fn write(trace: Trace) -> Text {
   }
 
   outcome = verdict(trace)
-  var paragraphs: List<Text> = [outcome.headline], loners = Map<Text, Tally>(), shared_count = 0
+  var paragraphs: List<Text> = [outcome.headline], loners = Map<Text, Tally>()
   for account in trace.accounts {
     if account.opening.sole_user() is some(user) {
       edit tally = loners.get_or_insert(trace.family.label(user), Tally {})
       tally.openings += 1
       tally.bytes += account.opening.ledger.passed()
     } else {
-      shared_count += 1
       paragraphs.append(report.describe(account, trace.family))
     }
   }
 
   if not loners.is_empty() { paragraphs.push(describe_loners(loners)) }
-  if outcome is :no_loop or (outcome is :clear and shared_count == 0) { paragraphs.push(pipe_hint) }
+  if outcome is :no_loop { paragraphs.push(copy_hint) }
   if outcome is :handed_on { paragraphs.push(handed_on_hint) }
   if outcome is :unread { paragraphs.push(stdin_hint) }
   if trace.has_seen_real_list { paragraphs.push(real_list_warning) }
@@ -137,9 +136,9 @@ const stdin_hint = "If you run the script as in `script < list`, try again with 
 const handed_on_hint =
   "If one of them isn't meant to read the list, add </dev/null to it, and try again."
 
-const pipe_hint = """
-  A pipe has no file position to track. If the loop is fed as in `cat list | while …`,
-  change it to `while …; done < list`, and try again.
+const copy_hint = """
+  If the loop reads a file that the script makes from the list, name that file as the list.
+  It has to be there first, even if it's empty.
   """
 
 const real_list_warning = """

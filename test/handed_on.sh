@@ -121,7 +121,7 @@ check "seeks alone" 3 list sh -c '{ ./skip; ./skip; } < list; exit 0'
 says 'nothing was seen reading the list'
 never_says 'If one of them'
 
-check "the advice comes where that about pipes would" 3 list sh -c \
+check "the advice comes where that about a copy would" 3 list sh -c \
   "{ read -r header; sort; } < list; wc -l '$PWD/list'"
-[ "$(grep -oE '^(Where|Read|If one|A pipe|Careful)' "$out" | xargs)" = 'Where Read If one Careful' ] ||
+[ "$(grep -oE '^(Where|Read|If one|If the loop|Careful)' "$out" | xargs)" = 'Where Read If one Careful' ] ||
   fail "expected other paragraphs"

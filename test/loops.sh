@@ -11,8 +11,8 @@ Can't tell: no loop was seen reading the list.
 Read the list separately, sharing with nobody:
   $1: 30 bytes in 1 opening
 
-A pipe has no file position to track. If the loop is fed as in \`cat list | while …\`,
-change it to \`while …; done < list\`, and try again.
+If the loop reads a file that the script makes from the list, name that file as the list.
+It has to be there first, even if it's empty.
 
 The script exited with 0.
 END
@@ -34,22 +34,19 @@ No thief shared the list's file position.
 Read the list separately, sharing with nobody:
   monthly.sh: 30 bytes in 1 opening
 
-A pipe has no file position to track. If the loop is fed as in `cat list | while …`,
-change it to `while …; done < list`, and try again.
-
 The script exited with 0.
 END
 
 check "plain commands that share the list" 3 list sh -c '{ head -n 1; sort; } < list; true'
 says 'handed from one program to another'
 says '24  sort'
-never_says 'A pipe has no file position'
+never_says 'name that file as the list'
 
 check "plain commands that share it, where one only holds it" 3 list sh -c \
   '{ head -n 1; sleep 0; } < list; true'
 says 'no loop was seen'
 says 'to take any: sleep'
-says 'A pipe has no file position'
+says 'name that file as the list'
 
 check "a shell that turns into a plain command" 3 list bash -c 'exec cat list'
 cannot_tell cat
@@ -107,8 +104,8 @@ Read the list separately, sharing with nobody:
   ssh: 6 bytes in 1 opening
   cat: 30 bytes in 1 opening
 
-A pipe has no file position to track. If the loop is fed as in `cat list | while …`,
-change it to `while …; done < list`, and try again.
+If the loop reads a file that the script makes from the list, name that file as the list.
+It has to be there first, even if it's empty.
 
 The script exited with 0.
 END

@@ -110,7 +110,7 @@ says 'to take any: perl'
 never_says confirm.sh
 
 check "a pipe" 3 list sh -c 'cat list | while read -r line; do cat; done'
-says 'A pipe has no file position'
+says 'name that file as the list'
 
 check "the real list" 1 list sh -c "while read -r line; do cat; done < '$PWD/list'"
 says 'the script read the real list'
