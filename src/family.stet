@@ -1,5 +1,6 @@
 // The programs that the script ran, and which started which.
 import ./ledger { ProgramId }
+import ./linux { PipeId }
 
 // `name` is a whole file name, without its folder. A fork, such as a subshell, has the name, the
 // command and the run of the program that it's a copy of.
@@ -15,10 +16,13 @@ pub data Program {
   run: ProgramId,
 }
 
+// A descriptor by which a program can read that pipe, or with none, the list.
+pub data Inlet { pipe: PipeId?, descriptor: Int }
+
 pub type Family {
   programs: List<Program> = [],
   pub readonly launchers: Set<ProgramId> = Set(),  // those that only helped to launch a script
-  inherited: Map<ProgramId, List<Int>> = Map(),    // the descriptors by which each got the list
+  inherited: Map<ProgramId, List<Inlet>> = Map(),
 }
   // A parent is older than its child, so nobody is above itself.
   claim every index, program in @programs {
@@ -73,15 +77,17 @@ spec fn Family.has_added(self, id: ProgramId, parent: ProgramId?, to: Family) ->
     and @programs == to.programs + [added]
 }
 
-pub fn Family.note_inherited(edit self, id: ProgramId, take descriptors: List<Int>) {
-  if not descriptors.is_empty() { @inherited[id] = descriptors }
+pub fn Family.note_inherited(edit self, id: ProgramId, take inlets: List<Inlet>) {
+  if not inlets.is_empty() { @inherited[id] = inlets }
 }
 
-// The descriptors by which `victim` passed the list to the command that led to `thief`.
-pub fn Family.passed_on(self, victim: ProgramId, thief: ProgramId) -> List<Int> {
+// The descriptors by which `victim` passed the pipe, or else the list, to the command that led to
+// `thief`.
+pub fn Family.passed_on(self, victim: ProgramId, thief: ProgramId, pipe: PipeId?) -> List<Int> {
   run = @get(victim).run
   command = @ancestors(thief).last_where(above => Int(@get(above).run) > Int(run)) else thief
-  @inherited.get(command) else []
+  inlets = @inherited.get(command) else return []
+  inlets.filter(inlet => inlet.pipe == pipe).map(inlet => inlet.descriptor)
 }
 
 pub fn Family.note_launcher(edit self, id: ProgramId) { @launchers.add(id) }

@@ -24,6 +24,9 @@ pub data Event { task: TaskId, stop: Stop }
 
 pub data FileId { device: u64, inode: u64 }
 
+// An unnamed pipe, by whichever descriptor or path it's reached.
+pub data PipeId { inode: u64 }
+
 // A descriptor of our own for a file that a task opened. It shares that task's position.
 pub data Borrowed { descriptor: Int }
 

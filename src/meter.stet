@@ -1,7 +1,7 @@
 // Measures one file position before and after each system call that uses it.
 import ./evidence { CallKind, Evidence }
 import ./ledger { Owner, ProgramId }
-import ./linux { Borrowed, Linux, TaskId }
+import ./linux { Borrowed, Linux, PipeId, TaskId }
 import ./opening { Opening }
 import ./proc
 
@@ -10,21 +10,33 @@ pub data Call { task: TaskId, program: ProgramId, kind: CallKind, descriptor: In
 
 data Running { call: Call, position: Size, bytes_read: Int?, is_alone: Bool }
 
-// What happened to an opening, and the bytes that were there to read.
-pub type Account { pub readonly opening: Opening, pub readonly contents: Frozen<List<u8>> }
+// `feeder` is the first program that wrote to the pipe while it had the list.
+pub data FollowedPipe { id: PipeId, feeder: ProgramId }
+
+// What happened to an opening, and the bytes that were there to read. A followed pipe counts as an
+// opening, whose bytes are those that were read from it.
+pub type Account {
+  pub readonly opening: Opening,
+  pub readonly contents: Frozen<List<u8>>,
+  pub readonly pipe: FollowedPipe? = none,
+}
   // Every byte that was passed is there to show, if the opening was shared.
   claim @opening.ledger.passed() <= @contents.size or @opening.sole_user() is not none
 
-pub fn Account.new(take opening: Opening, take contents: List<u8>) -> Account {
+pub fn Account.new(
+  take opening: Opening,
+  take contents: List<u8>,
+  pipe: FollowedPipe? = none,
+) -> Account {
   require opening.ledger.passed() <= contents.size
 
-  Account { opening, contents: Frozen.of(contents) }
+  Account { opening, contents: Frozen.of(contents), pipe }
 }
 
 // A script may look something up in the list for each of its lines. So we don't keep the bytes of
 // an opening that can't have lost any, and the others share `latest` while the list stays the same.
 pub fn Account.save_memory(edit self, edit latest: Frozen<List<u8>>) {
-  claim identical(@opening, old @opening)
+  claim identical(@opening, old @opening) and @pipe == old @pipe
   claim @contents.value == (old @contents).value or @opening.sole_user() is not none
 
   if @opening.sole_user() is not none {

@@ -1,6 +1,6 @@
 // Keeps track of which program each live task is running.
 import ./command { Command }
-import ./family { Family, first_program }
+import ./family { Family, Inlet, first_program }
 import ./ledger { ProgramId }
 import ./linux { FileId, TaskId }
 import ./proc
@@ -45,12 +45,12 @@ pub fn Processes.note_exec(
   task: TaskId,
   former_task: TaskId,
   started: Command,
-  list_descriptors: [Int],
+  inlets: [Inlet],
 ) -> ProgramId {
   parent = @program_of(task)
   @forget(former_task)
   program = @add_program(parent, started)
-  @family.note_inherited(program, list_descriptors)
+  @family.note_inherited(program, inlets)
   @running[task] = program
   program
 }

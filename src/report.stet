@@ -5,13 +5,14 @@ import ./family { Family }
 import ./findings { Findings, Share }
 import ./ledger { ProgramId }
 import ./lines { Line }
+import ./linux { PipeId }
 import ./meter { Account }
 import ./opening { Theft }
 
 // A thief may run once for each line, with different arguments every time.
 const commands_shown = 3
 
-// The paragraphs about one file position.
+// The paragraphs about one file position, or one pipe.
 pub fn describe(account: Account, family: Family) -> List<Text> {
   proved require account.opening.ledger.passed() <= account.contents.size
   claim any findings.of(given, relatives) returned _ {
@@ -19,16 +20,19 @@ pub fn describe(account: Account, family: Family) -> List<Text> {
   }
 
   found = findings.of(account, family)
-  var paragraphs = found.thieves.map((name, thefts) => describe_thief(name, thefts, family))
-  table_of_bytes = describe_bytes(found, account.contents.size)
-  paragraphs.append(list_lines("Lines probably lost", take found.lost, account.contents))
-  paragraphs.append(list_lines("Lines in doubt", take found.in_doubt, account.contents))
+  var paragraphs =
+    found.thieves.map((name, thefts) => { describe_thief(name, thefts, family, account.pipe?.id) })
+
+  feeder = account.pipe.map(pipe => family.label(pipe.feeder))
+  table_of_bytes = describe_bytes(found, account.contents.size, feeder)
+  paragraphs.append(list_lines("Lines probably lost", take found.lost, account.contents, feeder))
+  paragraphs.append(list_lines("Lines in doubt", take found.in_doubt, account.contents, feeder))
   paragraphs.push(table_of_bytes)
   paragraphs
 }
 
 // `thefts` are all by programs with this name, and there's at least one.
-fn describe_thief(name: Str, thefts: [Theft], family: Family) -> Text {
+fn describe_thief(name: Str, thefts: [Theft], family: Family, pipe: PipeId?) -> Text {
   first = thefts[0]
   bytes = thefts.sum(theft => theft.span.size()).with_noun("byte", "bytes")
   commands = Set.of(thefts.map(theft => family.get(theft.thief).command)).keys()
@@ -37,7 +41,7 @@ fn describe_thief(name: Str, thefts: [Theft], family: Family) -> Text {
   if commands.size > commands_shown { rows.push("… and {commands.size - commands_shown} more") }
 
   rows.push("Started by: {lineage(first.thief, family)}")
-  rows.push(advice(first, family))
+  rows.push(advice(first, family, pipe))
   paragraph("Likely thief: {name}", rows)
 }
 
@@ -47,8 +51,8 @@ fn lineage(program: ProgramId, family: Family) -> Text {
 
 // The user can only redirect the command in the loop. The thief may read a copy of what that was
 // given, as ssh does.
-fn advice(theft: Theft, family: Family) -> Text {
-  given = family.passed_on(theft.victim, theft.thief)
+fn advice(theft: Theft, family: Family, pipe: PipeId?) -> Text {
+  given = family.passed_on(theft.victim, theft.thief, pipe)
   descriptor = if given.has(theft.descriptor) {
     theft.descriptor
   } else {
@@ -64,9 +68,10 @@ fn advice(theft: Theft, family: Family) -> Text {
 
 // Returns no paragraph if there are no lines. There may be millions, so each is freed once it's
 // worded.
-fn list_lines(title: Str, take found: List<Line>, contents: [u8]) -> List<Text> {
+fn list_lines(title: Str, take found: List<Line>, contents: [u8], feeder: Text?) -> List<Text> {
   widest = found.last()?.number else return []
-  heading = "{title} ({found.size} of {lines.count(contents)}):"
+  place = if feeder is some(name) { " in the pipe from {name}" } else { "" }
+  heading = "{title} ({found.size} of {lines.count(contents)}{place}):"
   var rows = List<Text>()
   for line in take found {
     remark = if line.is_whole { "" } else { "  (part of it)" }
@@ -76,17 +81,22 @@ fn list_lines(title: Str, take found: List<Line>, contents: [u8]) -> List<Text> 
   [paragraph(heading, rows)]
 }
 
-fn describe_bytes(found: Findings, total: Int) -> Text {
+fn describe_bytes(found: Findings, total: Int, feeder: Text?) -> Text {
   var rows = found.shares.map((share, size) => "{aligned(size, total)}  {label(share, found)}")
   if not found.heirs.is_empty() {
     rows.push("Read on after the script's last read, so maybe on purpose: {found.heirs.join(", ")}")
   }
 
   if not found.bystanders.is_empty() {
-    rows.push("Held the list, but weren't seen to take any: {found.bystanders.join(", ")}")
+    held = if feeder is none { "list" } else { "pipe" }
+    rows.push("Held the {held}, but weren't seen to take any: {found.bystanders.join(", ")}")
   }
 
-  paragraph("Where the list's {total.with_noun("byte", "bytes")} went:", rows)
+  bytes = total.with_noun("byte", "bytes")
+  match feeder {
+    some(name) => paragraph("Where the {bytes} in the pipe from {name} went:", rows)
+    none => paragraph("Where the list's {bytes} went:", rows)
+  }
 }
 
 fn label(share: Share, found: Findings) -> Text {

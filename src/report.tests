@@ -1,9 +1,16 @@
+import ./family { Inlet }
 import ./ledger { Doubt }
+import ./meter { FollowedPipe }
 import ./opening { Opening }
 
 // The script runs each command in turn. Each read takes its reader to a position, and reader 0 is
 // the script, with -1 for a jump that wasn't seen.
-fn described(contents: [u8], commands: [Str], reads: [(Int, Size)]) -> Text {
+fn described(
+  contents: [u8],
+  commands: [Str],
+  reads: [(Int, Size)],
+  pipe: FollowedPipe? = none,
+) -> Text {
   var family = Family.new(), opening = Opening.new()
   script = family.add_exec(none, "monthly.sh", "sh monthly.sh")
   for command in commands {
@@ -19,7 +26,7 @@ fn described(contents: [u8], commands: [Str], reads: [(Int, Size)]) -> Text {
     }
   }
 
-  describe(Account(opening, contents), family).join("\n")
+  describe(Account(opening, contents, pipe), family).join("\n")
 }
 
 test "a theft, a doubt and a bystander" {
@@ -42,6 +49,41 @@ test "a theft, a doubt and a bystander" {
        5  never reached
       Held the list, but weren't seen to take any: sleep
     """
+}
+
+test "a pipe is called after the program that fed it" {
+  reads: List<(Int, Size)> = [(0, 4), (2, 8), (0, 14), (-1, 19)]
+  pipe = FollowedPipe { id: PipeId { inode: 7 }, feeder: ProgramId(3) }
+  text = described("one\ntwo\nthree\nfour\n", ["sleep 1", "ssh office", "grep ."], reads, pipe)
+  expect text.cut_text("something.\n").1 == """
+    Lines probably lost (1 of 4 in the pipe from grep):
+      2  two
+    Lines in doubt (1 of 4 in the pipe from grep):
+      4  four
+    Where the 19 bytes in the pipe from grep went:
+      10  monthly.sh
+       4  ssh
+       5  uncertain: the position moved while nobody was seen reading
+      Held the pipe, but weren't seen to take any: sleep, grep
+    """
+}
+
+test "the advice is about a descriptor for what was stolen, and not for another pipe or the list" {
+  var family = Family.new()
+  victim = family.add_exec(none, "monthly.sh", "sh monthly.sh")
+  thief = family.add_exec(victim, "ssh", "ssh office")
+  inlets = [
+    Inlet { pipe: PipeId { inode: 7 }, descriptor: 3 },
+    Inlet { pipe: none, descriptor: 4 },
+    Inlet { pipe: PipeId { inode: 8 }, descriptor: 5 },
+  ]
+
+  family.note_inherited(thief, inlets)
+  span = ledger.Span { start: 0, end: 1, owner: :reader(thief), step: 0 }
+  for inlet in inlets {
+    text = advice(Theft { span, thief, victim, descriptor: 9 }, family, inlet.pipe)
+    expect text.contains("descriptor {inlet.descriptor},")
+  }
 }
 
 test "a thief that ran many times is named once, and each thief is named" {

@@ -138,6 +138,6 @@ fn Tracer.handle(edit self, event: Event) {
 }
 
 fn Tracer.note_exec(edit self, task: TaskId, former_task: TaskId, started: Command) {
-  program = @processes.note_exec(task, former_task, started, @watch.list_descriptors(task))
+  program = @processes.note_exec(task, former_task, started, @watch.inlets(task))
   @watch.note_exec(task, program)
 }

@@ -1,5 +1,6 @@
 // Finds each opening of the list among the tasks' descriptors, and gives it a meter of its own.
 import system
+import ./family { Inlet }
 import ./ledger { ProgramId }
 import ./linux { Borrowed, FileId, Linux, TaskId }
 import ./meter { Account, Call, Meter }
@@ -59,10 +60,13 @@ pub fn Watch.note_exec(edit self, task: TaskId, program: ProgramId) {
 }
 
 // The task's descriptors for the list, whether or not anybody has read through them yet.
-pub fn Watch.list_descriptors(self, task: TaskId) -> List<Int> {
-  Linux.descriptors(task).filter(descriptor => {
-    proc.file_of(task, descriptor) is some(file) and @is_list(file)
-  })
+pub fn Watch.inlets(self, task: TaskId) -> List<Inlet> {
+  descriptors = Linux.descriptors(task).filter(descriptor => @is_list_at(task, descriptor))
+  descriptors.map(descriptor => Inlet { pipe: none, descriptor })
+}
+
+pub fn Watch.is_list_at(self, task: TaskId, descriptor: Int) -> Bool {
+  proc.file_of(task, descriptor) is some(file) and @is_list(file)
 }
 
 // The script may also have saved a new list under the old name.
