@@ -1,0 +1,76 @@
+// Puts what came out of one pipe in order. A pipe has no position, so the reads' results make one.
+import ./ledger { Doubt, Owner }
+import ./linux { TaskId }
+import ./meter { Call }
+import ./opening { Opening }
+
+// A finished try at reading, or several in a row by one program.
+data Turn { call: Call, size: Size, doubt: Doubt?, found_nothing: Bool }
+
+// A read that's under way. The turns from `first_turn` on have ended since it began.
+data Reading { call: Call, first_turn: Size }
+
+pub type Flow {
+  pub readonly opening: Opening = Opening.new(),
+  pub readonly taken: Size = 0,  // how many bytes have been read
+  pub readonly text: List<u8> = [],
+  turns: List<Turn> = [],  // These aren't in the opening yet, since they may turn out uncertain.
+  reading: List<Reading> = [],
+}
+
+pub fn Flow.new() -> Flow { Flow {} }
+
+pub fn Flow.begin_read(edit self, call: Call) {
+  @reading.push(Reading { call, first_turn: @turns.size })
+}
+
+// Records that the task's read is over. `returned` is none if it failed, and `text` is as much as
+// could be seen of what it got.
+pub fn Flow.end_read(edit self, task: TaskId, returned: Size?, text: [u8]) {
+  require text.size <= (returned else 0)
+
+  index = @reading.find_where(reading => reading.call.task == task) else return
+  Reading { call, first_turn } = @reading.remove(index)
+  size = returned else 0
+  @taken += size
+  @text.extend(text)
+  @text.grow_to(@taken, '?')
+
+  // Calls that overlap may be reported in any order.
+  var turn = Turn { call, size, doubt: none, found_nothing: returned == 0 }
+  if size > 0 and @turns[first_turn..].any(other => other.size > 0) {
+    turn.doubt = :overlap
+    for edit other in @turns[first_turn..] { other.doubt = :overlap }
+  }
+
+  if @reading.is_empty() and edit @turns.last() is some(last) and last.is_like(turn) {
+    last.size += size
+  } else {
+    // Whoever found the end meanwhile did so after these bytes had gone.
+    latecomers = @turns[first_turn..].filter(other => size > 0 and other.found_nothing)
+    @turns.push(turn)
+    @turns.append(latecomers)
+  }
+}
+
+fn Turn.is_like(self, other: Turn) -> Bool { self == Turn { ..other, size: @size } }
+
+// Whether no call is under way.
+pub fn Flow.is_still(self) -> Bool { @reading.is_empty() }
+
+// Enters the turns in the opening.
+pub fn Flow.settle(edit self) {
+  require @is_still()
+
+  for turn in @turns {
+    owner: Owner = match turn.doubt {
+      some(doubt) => :uncertain(doubt)
+      none => :reader(turn.call.program)
+    }
+
+    @opening.note_read(turn.call.program, turn.call.descriptor)
+    @opening.move_to(@opening.ledger.position + turn.size, owner)
+  }
+
+  @turns.clear()
+}

@@ -1,0 +1,94 @@
+import ./family { Family }
+import ./ledger { ProgramId }
+
+// Each task runs the program with its own number.
+fn Flow.begin(edit self, task: TaskId) {
+  @begin_read(Call { task, program: ProgramId(task), kind: :read, descriptor: 0 })
+}
+
+fn Flow.end(edit self, task: TaskId, text: Str) { @end_read(task, text.size, text) }
+
+fn Flow.read_text(edit self, task: TaskId, text: Str) {
+  @begin(task)
+  @end(task, text)
+}
+
+fn by(task: Int) -> Owner { :reader(ProgramId(task)) }
+
+// Each span's end and owner.
+fn Flow.owners(edit self) -> List<(Size, Owner)> {
+  @settle()
+  @opening.ledger.spans.map(span => (span.end, span.owner))
+}
+
+test "reads that follow each other each get their own bytes" {
+  var flow = Flow.new()
+  flow.read_text(1, "a")
+  flow.read_text(1, "\n")
+  flow.read_text(2, "b\nc\n")
+  flow.read_text(1, "")
+  expect flow.owners() == [(2, by(1)), (6, by(2))]
+  expect flow.text == "a\nb\nc\n".bytes
+}
+
+test "reads that overlap are uncertain if both get bytes, and those around them aren't" {
+  var flow = Flow.new()
+  flow.read_text(1, "a")
+  flow.begin(2)
+  flow.read_text(1, "b")
+  flow.end(2, "c")
+  flow.read_text(1, "d")
+  expect flow.owners() == [(1, by(1)), (3, :uncertain(:overlap)), (4, by(1))]
+}
+
+test "a read that gets nothing puts no other in doubt" {
+  var flow = Flow.new()
+  flow.begin(2)
+  flow.read_text(1, "a")
+  flow.end_read(2, each<Size?>(0, none), [])
+  expect flow.owners() == [(1, by(1))]
+}
+
+test "a loop that finds the end is robbed, even if we hear of that before the theft" {
+  var family = Family.new(), flow = Flow.new()
+  _ = family.add_exec(family.add_fork(family.add_exec(none, "sh", "sh")), "cat", "cat")
+  flow.begin(2)
+  flow.read_text(1, "")
+  flow.end(2, "a\n")
+  flow.settle()
+  expect flow.opening.thefts(family).map(theft => theft.thief) == [ProgramId(2)]
+}
+
+type Task = Int where 1 <= it <= 3
+type Length = Int where 0 <= it <= 3
+
+// A read begins, takes its bytes and is reported in three steps, and others' steps come between.
+test "however reads interleave, a byte goes to the one that took it or is uncertain" (
+  steps: List<(Task, Length)>,
+) {
+  var flow = Flow.new(), truth = List<Owner>(), begun = Map<Task, Length?>()
+  var has_overlapped = false
+  for (task, length) in steps {
+    if not begun.has(task) {
+      has_overlapped = has_overlapped or not begun.is_empty()
+      flow.begin(task)
+      begun[task] = none
+    } else if begun[task] is some(size) {
+      flow.end(task, "x".repeat(size))
+      begun.swap_remove(task)
+    } else {
+      truth.grow_by(length, by(task))
+      begun[task] = length
+    }
+
+    if flow.is_still() and length == 0 { flow.settle() }
+  }
+
+  for task, size in begun { flow.end(task, "x".repeat(size else 0)) }
+  flow.settle()
+  found = flow.opening.ledger.spans.flat_map(span => List.filled(span.size(), span.owner))
+  expect found.size == truth.size
+  for byte, owner in found {
+    expect owner == truth[byte] or (has_overlapped and owner == :uncertain(:overlap))
+  }
+}
