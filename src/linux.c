@@ -18,6 +18,7 @@
 #include <sys/socket.h>
 #include <sys/stat.h>
 #include <sys/syscall.h>
+#include <sys/uio.h>
 #include <sys/wait.h>
 #include <time.h>
 #include <unistd.h>
@@ -170,8 +171,38 @@ static StetOutcome linux_start(BytesList words, Bytes folder, BytesList variable
   return stet_fail("can't %s %s: %s", is_traced ? "run" : "trace", arguments[0], strerror(error));
 }
 
-static Stop entering(CallKind kind, uint64_t descriptor) {
-  return (Stop){.kind = Stop_entering, .entering = {kind, (int)descriptor}};
+enum { NO_DESCRIPTOR = -1 };
+
+static Stop entering(int source, CallKindOrNone kind, int target, BufferList buffers) {
+  return (Stop){.kind = Stop_entering, .entering = {{source >= 0, source}, kind, {target >= 0, target}, buffers}};
+}
+
+static Stop reading(int source, CallKindOrNone kind, BufferList buffers) {
+  return entering(source, kind, NO_DESCRIPTOR, buffers);
+}
+
+static Stop writing(int target, BufferList buffers) {
+  return entering(NO_DESCRIPTOR, (CallKindOrNone){0}, target, buffers);
+}
+
+static BufferList one_buffer(uint64_t address, uint64_t size) {
+  BufferList buffers = {0};
+  stet_push(&buffers, (Buffer){address, size});
+  return buffers;
+}
+
+static ssize_t copy_memory(pid_t task, uint64_t address, void *copy, size_t size) {
+  return process_vm_readv(task, &(struct iovec){copy, size}, 1, &(struct iovec){(void *)address, size}, 1, 0);
+}
+
+// Returns no buffers if the vector can't be seen.
+static BufferList buffers_in(pid_t task, uint64_t address, uint64_t count) {
+  struct iovec vector[IOV_MAX];
+  BufferList buffers = {0};
+  if (count > IOV_MAX || copy_memory(task, address, vector, count * sizeof *vector) != (ssize_t)(count * sizeof *vector))
+    return buffers;
+  for (size_t i = 0; i < count; i++) stet_push(&buffers, (Buffer){(uint64_t)vector[i].iov_base, vector[i].iov_len});
+  return buffers;
 }
 
 static CallKind kind_of_seek(int64_t offset, int whence) {
@@ -184,15 +215,31 @@ static bool is_lock_command(int command) {
 }
 
 // A call that's given an offset of its own leaves the descriptor's position alone.
-static Stop decode_entry(uint64_t number, const uint64_t *arguments) {
+static CallKindOrNone unless(bool has_offset, int kind) { return (CallKindOrNone){!has_offset, {.kind = kind}}; }
+
+static Stop decode_entry(pid_t task, uint64_t number, const uint64_t *arguments) {
+  const CallKindOrNone plain_read = {true, {CallKind_read}}, no_position = {0};
+  const BufferList no_buffers = {0};
+  int first = arguments[0];
   switch (number) {
-    case SYS_read:
-    case SYS_readv: return entering((CallKind){CallKind_read}, arguments[0]);
-    case SYS_lseek: return entering(kind_of_seek(arguments[1], arguments[2]), arguments[0]);
-    case SYS_preadv2: if ((int64_t)arguments[3] == -1) return entering((CallKind){CallKind_read}, arguments[0]); break;
-    case SYS_copy_file_range: if (!arguments[1]) return entering((CallKind){CallKind_read}, arguments[0]); break;
-    case SYS_sendfile: if (!arguments[2]) return entering((CallKind){CallKind_send}, arguments[1]); break;
-    case SYS_splice: if (!arguments[1]) return entering((CallKind){CallKind_splice}, arguments[0]); break;
+    case SYS_read: return reading(first, plain_read, one_buffer(arguments[1], arguments[2]));
+    case SYS_readv: return reading(first, plain_read, buffers_in(task, arguments[1], arguments[2]));
+    case SYS_preadv2:
+      return reading(first, unless((int64_t)arguments[3] != -1, CallKind_read), buffers_in(task, arguments[1], arguments[2]));
+    case SYS_pread64:
+    case SYS_preadv: return reading(first, no_position, no_buffers);
+    case SYS_mmap: if (!(arguments[3] & MAP_ANONYMOUS)) return reading(arguments[4], no_position, no_buffers); break;
+    case SYS_lseek: return reading(first, (CallKindOrNone){true, kind_of_seek(arguments[1], arguments[2])}, no_buffers);
+    case SYS_write: return writing(first, one_buffer(arguments[1], arguments[2]));
+    case SYS_writev:
+    case SYS_pwritev2: return writing(first, buffers_in(task, arguments[1], arguments[2]));
+    case SYS_copy_file_range: return reading(first, unless(arguments[1], CallKind_read), no_buffers);
+    case SYS_sendfile: return entering(arguments[1], unless(arguments[2], CallKind_send), first, no_buffers);
+    case SYS_splice: return entering(first, unless(arguments[1], CallKind_splice), arguments[2], no_buffers);
+    case SYS_tee: return entering(first, no_position, arguments[1], no_buffers);
+    // This reads or writes, by which end of a pipe it's given.
+    case SYS_vmsplice:
+      return entering(first, (CallKindOrNone){true, {CallKind_splice}}, first, buffers_in(task, arguments[1], arguments[2]));
     case SYS_flock: if (arguments[1] & LOCK_NB) return (Stop){.kind = Stop_locking}; break;
     case SYS_fcntl: if (is_lock_command(arguments[1])) return (Stop){.kind = Stop_locking}; break;
   }
@@ -202,7 +249,7 @@ static Stop decode_entry(uint64_t number, const uint64_t *arguments) {
 static Stop decode_system_call(pid_t task) {
   struct __ptrace_syscall_info info;
   if (ptrace(PTRACE_GET_SYSCALL_INFO, task, sizeof info, &info) > 0 && info.arch == NATIVE_ARCH) {
-    if (info.op == PTRACE_SYSCALL_INFO_ENTRY) return decode_entry(info.entry.nr, info.entry.args);
+    if (info.op == PTRACE_SYSCALL_INFO_ENTRY) return decode_entry(task, info.entry.nr, info.entry.args);
     if (info.op == PTRACE_SYSCALL_INFO_EXIT && info.exit.rval == -ENOEXEC) return (Stop){.kind = Stop_refused};
     if (info.op == PTRACE_SYSCALL_INFO_EXIT)
       return (Stop){.kind = Stop_leaving, .leaving = {!info.exit.is_error, info.exit.rval}};

@@ -7,16 +7,27 @@ pub type TaskId = Int where it > 0
 
 pub type Ending = exited(Int) | killed(Int)
 
+// Part of a task's memory.
+pub data Buffer { address: u64, size: u64 }
+
+// What a system call is about to do with the task's descriptors.
+pub data Request {
+  source: Int?,           // the one that it reads or seeks
+  kind: CallKind?,        // how it uses that one's position, which pread, mmap and tee don't
+  target: Int?,           // the one that it writes
+  buffers: List<Buffer>,  // where it puts or gets the bytes, if that's in memory and can be seen
+}
+
 // Why a task stopped. Unless it has ended, it stays stopped until it's resumed.
 pub type Stop =
-  | entering(CallKind, Int)  // about to use the position of this descriptor
-  | locking                  // about to take or ask about a file's lock, without waiting for it
-  | leaving(Int?)            // back from any system call, with its result if it succeeded
-  | forked(TaskId)           // started this process or thread
-  | executed(TaskId)         // now runs another program, and had this id before
-  | refused                  // back from an exec of a file that has no #! line or machine code
-  | signaled(Int)            // about to get this signal
-  | suspended                // stopped by job control
+  | entering(Request)  // about to read, write or seek
+  | locking            // about to take or ask about a file's lock, without waiting for it
+  | leaving(Int?)      // back from any system call, with its result if it succeeded
+  | forked(TaskId)     // started this process or thread
+  | executed(TaskId)   // now runs another program, and had this id before
+  | refused            // back from an exec of a file that has no #! line or machine code
+  | signaled(Int)      // about to get this signal
+  | suspended          // stopped by job control
   | other
   | ended(Ending)
 

@@ -4,7 +4,7 @@ import system
 import tasks
 import ./command { Command }
 import ./family { Family }
-import ./linux { Ending, Event, Linux, TaskId }
+import ./linux { Ending, Event, Linux, Request, TaskId }
 import ./meter { Account, Call }
 import ./processes { Processes }
 import ./watch { ListPaths, Watch }
@@ -99,11 +99,7 @@ fn Tracer.handle(edit self, event: Event) {
   if event.stop is not :executed(_) | :ended(_) { @processes.meet(task, creator: none) }
 
   match event.stop {
-    :entering(kind, descriptor) => {
-      program = @processes.running.get(task) else return  // It was killed before we met it.
-      @processes.note_read(task, descriptor)
-      @watch.enter(Call { task, program, kind, descriptor }, @processes.running)
-    }
+    :entering(request) => @enter(task, request)
     :locking => {
       @watch.close_unused(@processes.running)
       Linux.resume(task, 0)
@@ -134,6 +130,17 @@ fn Tracer.handle(edit self, event: Event) {
       @processes.forget(task)
       if task == @script and @ending is none { @ending = ending }
     }
+  }
+}
+
+// Resumes the task, now or when it's its turn.
+fn Tracer.enter(edit self, task: TaskId, request: Request) {
+  program = @processes.running.get(task) else return  // It was killed before we met it.
+  if request.source is some(descriptor) and request.kind is some(kind) {
+    @processes.note_read(task, descriptor)
+    @watch.enter(Call { task, program, kind, descriptor }, @processes.running)
+  } else {
+    Linux.resume(task, 0)
   }
 }
 
