@@ -1,5 +1,5 @@
 // A kernel with one file in it, the list. Tests act as its tasks.
-import ./linux { Borrowed, Event, FileId, Linux, TaskId }
+import ./linux { Borrowed, Buffer, Event, FileId, Linux, PipeEnd, TaskId }
 
 pub shared type FakeLinux {
   pub contents: List<u8>,
@@ -62,11 +62,14 @@ pub FakeLinux is Linux {
   }
 
   fn read_path(self, _task: TaskId, _address: u64) -> List<u8>? { none }
+  fn read_memory(self, _task: TaskId, _buffers: [Buffer], _size: Size) -> List<u8> { [] }
   fn identify(self, _path: [u8]) -> FileId? { FileId { device: 1, inode: 1 } }
 
   fn descriptors(self, task: TaskId) -> List<Int> {
     @openings.keys().filter(key => key.0 == task).map(key => key.1)
   }
+
+  fn pipe_end(self, _task: TaskId, _descriptor: Int) -> PipeEnd? { none }
 
   fn borrow(edit self, process: TaskId, descriptor: Int) -> Borrowed? {
     @borrowed += 1

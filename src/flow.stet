@@ -1,5 +1,5 @@
 // Puts what came out of one pipe in order. A pipe has no position, so the reads' results make one.
-import ./ledger { Doubt, Owner }
+import ./ledger { Doubt, Owner, ProgramId }
 import ./linux { TaskId }
 import ./meter { Call }
 import ./opening { Opening }
@@ -16,11 +16,18 @@ pub type Flow {
   pub readonly text: List<u8> = [],
   turns: List<Turn> = [],  // These aren't in the opening yet, since they may turn out uncertain.
   reading: List<Reading> = [],
+  has_been_tried: Bool = false,
 }
 
 pub fn Flow.new() -> Flow { Flow {} }
 
+// As with an opening, holders count from the first try at reading.
+pub fn Flow.note_holder(edit self, program: ProgramId) {
+  if @has_been_tried { @opening.note_holder(program) }
+}
+
 pub fn Flow.begin_read(edit self, call: Call) {
+  @has_been_tried = true
   @reading.push(Reading { call, first_turn: @turns.size })
 }
 

@@ -1,5 +1,4 @@
 import ./family { Family }
-import ./ledger { ProgramId }
 
 // Each task runs the program with its own number.
 fn Flow.begin(edit self, task: TaskId) {

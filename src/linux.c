@@ -13,6 +13,7 @@
 #include <string.h>
 #include <sys/file.h>
 #include <sys/mman.h>
+#include <sys/param.h>
 #include <sys/prctl.h>
 #include <sys/ptrace.h>
 #include <sys/socket.h>
@@ -331,6 +332,18 @@ static BytesOrNone linux_read_path(int64_t task, uint64_t address) {
   return end ? (BytesOrNone){true, stet_bytes(path, end - path)} : (BytesOrNone){0};
 }
 
+static Bytes linux_read_memory(int64_t task, BufferList buffers, int64_t size) {
+  if (buffers.size == 0 || size == 0) return (Bytes){0};
+  uint8_t *contents = stet_allocate(size);
+  size_t done = 0;
+  for (size_t i = 0; i < buffers.size && done < (size_t)size; i++) {
+    size_t wanted = MIN(buffers.data[i].size, size - done);
+    if (copy_memory(task, buffers.data[i].address, contents + done, wanted) != (ssize_t)wanted) break;
+    done += wanted;
+  }
+  return (Bytes){contents, done};
+}
+
 static FileIdOrNone linux_identify(Bytes path) {
   struct stat file;
   if (stat(c_string(path), &file) < 0) return (FileIdOrNone){0};
@@ -347,6 +360,26 @@ static StetOutcome linux_descriptors(int64_t task, StetOutcome ok(IntList result
     if (entry->d_name[0] != '.') stet_push(&numbers, atoi(entry->d_name));
   closedir(folder);
   return ok(numbers);
+}
+
+typedef struct { char text[64]; } Link;
+
+static Link link_to(pid_t task, int descriptor) {
+  Link link;
+  snprintf(link.text, sizeof link.text, "/proc/%d/fd/%d", task, descriptor);
+  return link;
+}
+
+// A named pipe's link has its path. The link's own permissions are those of the descriptor.
+static PipeEndOrNone linux_pipe_end(int64_t task, int64_t descriptor) {
+  Link link = link_to(task, descriptor);
+  char target[32] = {0};
+  unsigned long inode;
+  struct stat mode;
+  if (readlink(link.text, target, sizeof target - 1) < 0 || sscanf(target, "pipe:[%lu]", &inode) != 1 ||
+      lstat(link.text, &mode) < 0)
+    return (PipeEndOrNone){0};
+  return (PipeEndOrNone){true, {{inode}, mode.st_mode & S_IRUSR, mode.st_mode & S_IWUSR}};
 }
 
 static StetOutcome linux_borrow(int64_t process, int64_t descriptor, StetOutcome ok(BorrowedOrNone result)) {

@@ -38,6 +38,8 @@ pub data FileId { device: u64, inode: u64 }
 // An unnamed pipe, by whichever descriptor or path it's reached.
 pub data PipeId { inode: u64 }
 
+pub data PipeEnd { pipe: PipeId, can_read: Bool, can_write: Bool }
+
 // A descriptor of our own for a file that a task opened. It shares that task's position.
 pub data Borrowed { descriptor: Int }
 
@@ -69,11 +71,17 @@ pub port Linux {
   // Reads a path from the task's memory. Returns none if no path can be seen there.
   read_path(task: TaskId, address: u64) readonly -> List<u8>?
 
+  // Reads up to `size` bytes from the task's buffers, or as many as can be seen.
+  read_memory(task: TaskId, buffers: [Buffer], size: Size) readonly -> List<u8>
+
   // Follows links. Returns none if no file can be seen there.
   identify(path: [u8]) readonly -> FileId?
 
   // Returns no descriptors if the task is gone or is private.
   descriptors(task: TaskId) readonly -> List<Int> fails glue.LibraryError
+
+  // Returns none unless the descriptor can be seen, and is for an unnamed pipe.
+  pipe_end(task: TaskId, descriptor: Int) readonly -> PipeEnd?
 
   // Returns none if the descriptor can't be seen, or can't be read from.
   borrow(process: TaskId, descriptor: Int) -> Borrowed? fails glue.LibraryError

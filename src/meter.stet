@@ -66,6 +66,10 @@ pub fn Meter.note_holder(edit self, program: ProgramId) { @opening.note_holder(p
 
 pub fn Meter.is_busy(self) -> Bool { not @running.is_empty() }
 
+pub fn Meter.is_used_by(self, task: TaskId) -> Bool {
+  @running.any(running => running.call.task == task)
+}
+
 // Resumes the caller when it's its turn.
 pub fn Meter.enter(edit self, call: Call) {
   // Nobody gets a byte for a call that hasn't been made yet.

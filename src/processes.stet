@@ -18,14 +18,16 @@ pub type Processes {
 pub fn Processes.new() -> Processes { Processes {} }
 
 // Adds a task if it's new. Its own first stop and its creator's fork can be reported in either
-// order, so `creator` may not be known yet, and the task may even have come and gone.
-pub fn Processes.meet(edit self, task: TaskId, creator: TaskId?) {
-  if @running.has(task) { return }
-  status = proc.status(task) else return
-  if not status.is_traced { return }
+// order, so `creator` may not be known yet, and the task may even have come and gone. If it's
+// a new process, this returns its parent's program and its own.
+pub fn Processes.meet(edit self, task: TaskId, creator: TaskId?) -> (ProgramId, ProgramId)? {
+  if @running.has(task) { return none }
+  status = try proc.status(task)
+  if not status.is_traced { return none }
 
   if @running.get(status.process) is some(program) {
     @running[task] = program
+    none
   } else {
     // If its parent was killed as it forked, all we know is that it descends from the script.
     parent = @program_of(creator else status.parent) else first_program
@@ -34,6 +36,8 @@ pub fn Processes.meet(edit self, task: TaskId, creator: TaskId?) {
     if @scripts.get(parent) is some(script) and script.launch is not none {
       @scripts[fork] = script
     }
+
+    (parent, fork)
   }
 }
 

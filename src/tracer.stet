@@ -6,6 +6,8 @@ import ./command { Command }
 import ./family { Family }
 import ./linux { Ending, Event, Linux, Request, TaskId }
 import ./meter { Account, Call }
+import ./pipes { Pipes }
+import ./proc
 import ./processes { Processes }
 import ./watch { ListPaths, Watch }
 
@@ -24,7 +26,10 @@ const tick = 50ms
 
 pub data Trace {
   family: Family,
-  accounts: List<Account>,  // one for each opening of the list that was used
+
+  // One for each opening of the list that was used, and then for each pipe that has to be
+  // described.
+  accounts: List<Account>,
   has_seen_real_list: Bool,
   ending: Ending,
   was_stopped: Bool,  // by a signal to us, or the timeout
@@ -33,6 +38,7 @@ pub data Trace {
 type Tracer {
   script: TaskId,
   watch: Watch,
+  pipes: Pipes,
   processes: Processes = Processes.new(),
   ending: Ending? = none,
   is_stopping: Bool = false,
@@ -51,7 +57,8 @@ pub fn run(job: Job) -> Trace {
   folder = system.raw_name_bytes(job.folder)
   variables = job.variables.map(variable => system.raw_name_bytes(variable))
   script = Linux.start(words, folder, variables, input)
-  var tracer = Tracer { script, watch: Watch.new(job.list) }
+  ourselves = proc.status(script)?.parent else panic("the script is our child until we wait for it")
+  var tracer = Tracer { script, watch: Watch.new(job.list), pipes: Pipes.new(ourselves) }
   started = Clock.monotonic()
   var last_tick = started
   while Linux.wait() is some(events) {
@@ -64,9 +71,10 @@ pub fn run(job: Job) -> Trace {
     }
   }
 
+  accounts = tracer.watch.finish() + tracer.pipes.finish(tracer.processes.family)
   Trace {
     family: tracer.processes.family,
-    accounts: tracer.watch.finish(),
+    accounts,
     has_seen_real_list: tracer.watch.has_seen_real_list,
     ending: tracer.ending else panic("the script is our child, so its end is reported"),
     // Ctrl-C reaches the script too, which may have ended before the next tick.
@@ -82,6 +90,7 @@ fn is_canceled() -> Bool {
 
 fn Tracer.tend(edit self, is_overdue: Bool) {
   @watch.close_unused(@processes.running)
+  @pipes.close_unused(@processes.running, @processes.family)
   if is_overdue or is_canceled() { @is_stopping = true }
 
   if @is_stopping {
@@ -96,7 +105,7 @@ fn Tracer.tend(edit self, is_overdue: Bool) {
 
 fn Tracer.handle(edit self, event: Event) {
   task = event.task
-  if event.stop is not :executed(_) | :ended(_) { @processes.meet(task, creator: none) }
+  if event.stop is not :executed(_) | :ended(_) { @meet(task, creator: none) }
 
   match event.stop {
     :entering(request) => @enter(task, request)
@@ -105,20 +114,20 @@ fn Tracer.handle(edit self, event: Event) {
       Linux.resume(task, 0)
     }
     :leaving(returned) => {
-      @watch.leave(task, returned)
+      @leave(task, returned)
       Linux.resume(task, 0)
     }
     :forked(child) => {
-      @processes.meet(child, creator: task)
+      @meet(child, creator: task)
       Linux.resume(task, 0)
     }
     :executed(former_task) => {
-      @watch.leave(task, none)  // The thread that had this id may have been in a call.
+      @leave(task, none)  // The thread that had this id may have been in a call.
       @note_exec(task, former_task, command.of(task))
       Linux.resume(task, 0)
     }
     :refused => {
-      @watch.leave(task, none)
+      @leave(task, none)
       if command.after_refusal(task) is some(script) { @note_exec(task, task, script) }
       Linux.resume(task, 0)
     }
@@ -126,16 +135,21 @@ fn Tracer.handle(edit self, event: Event) {
     :suspended => Linux.leave_suspended(task)
     :other => Linux.resume(task, 0)
     :ended(ending) => {
-      @watch.leave(task, none)
+      @leave(task, none)
       @processes.forget(task)
       if task == @script and @ending is none { @ending = ending }
     }
   }
 }
 
+fn Tracer.meet(edit self, task: TaskId, creator: TaskId?) {
+  if @processes.meet(task, creator) is some((parent, fork)) { @pipes.note_fork(parent, fork) }
+}
+
 // Resumes the task, now or when it's its turn.
 fn Tracer.enter(edit self, task: TaskId, request: Request) {
   program = @processes.running.get(task) else return  // It was killed before we met it.
+  if @pipes.enter(task, program, request) { return }
   if request.source is some(descriptor) and request.kind is some(kind) {
     @processes.note_read(task, descriptor)
     @watch.enter(Call { task, program, kind, descriptor }, @processes.running)
@@ -144,7 +158,14 @@ fn Tracer.enter(edit self, task: TaskId, request: Request) {
   }
 }
 
+fn Tracer.leave(edit self, task: TaskId, returned: Int?) {
+  @pipes.leave(task, returned, @watch)
+  @watch.leave(task, returned)
+}
+
 fn Tracer.note_exec(edit self, task: TaskId, former_task: TaskId, started: Command) {
-  program = @processes.note_exec(task, former_task, started, @watch.inlets(task))
+  inlets = @watch.inlets(task) + @pipes.inlets(task)
+  program = @processes.note_exec(task, former_task, started, inlets)
   @watch.note_exec(task, program)
+  @pipes.note_exec(program, inlets)
 }

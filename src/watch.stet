@@ -2,7 +2,7 @@
 import system
 import ./family { Inlet }
 import ./ledger { ProgramId }
-import ./linux { Borrowed, FileId, Linux, TaskId }
+import ./linux { Borrowed, FileId, Linux, Request, TaskId }
 import ./meter { Account, Call, Meter }
 import ./proc
 
@@ -65,7 +65,14 @@ pub fn Watch.inlets(self, task: TaskId) -> List<Inlet> {
   descriptors.map(descriptor => Inlet { pipe: none, descriptor })
 }
 
-pub fn Watch.is_list_at(self, task: TaskId, descriptor: Int) -> Bool {
+// Whether the call that `task` is in has the list as its source.
+pub fn Watch.is_reading(self, task: TaskId, request: Request) -> Bool {
+  descriptor = request.source else return false
+  if request.kind is none { return @is_list_at(task, descriptor) }
+  @meters.any(meter => meter.is_used_by(task))
+}
+
+fn Watch.is_list_at(self, task: TaskId, descriptor: Int) -> Bool {
   proc.file_of(task, descriptor) is some(file) and @is_list(file)
 }
 

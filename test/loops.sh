@@ -18,8 +18,9 @@ The script exited with 0.
 END
 }
 
-script monthly.sh 'cat list | while read -r line; do cat > /dev/null; done' 'exit 0'
-check "a loop that's fed by a pipe" 3 list sh monthly.sh
+script monthly.sh 'mkfifo named' 'cat list > named &' \
+  'while read -r line; do cat > /dev/null; done < named' 'exit 0'
+check "a loop that's fed by a named pipe" 3 list sh monthly.sh
 cannot_tell cat
 
 script monthly.sh 'sort list > todo' 'while read -r line; do cat > /dev/null; done < todo' 'exit 0'
@@ -76,8 +77,8 @@ check "a plain command with a helper" 3 long sh -c '
   while read -r line; do cat > /dev/null; done < todo'
 says 'no loop was seen'
 
-piped='cat list | while read -r line; do cat > /dev/null; done'
-check "a backup before the loop" 3 list sh -c "tar czf backup.tgz list; $piped"
+unseen='cat list > todo; while read -r line; do cat > /dev/null; done < todo'
+check "a backup before the loop" 3 list sh -c "tar czf backup.tgz list; $unseen"
 says 'no loop was seen'
 
 # These only store the list, with a helper. Each is tried if it's installed.
@@ -85,13 +86,49 @@ for command in 'tar -I cat -cf backup list' 'split --filter=cat list' \
   'zip -T -TT true backup.zip list' 'install -s --strip-program=true list saved' \
   "git init -q; echo 'list filter=f' > .gitattributes; git -c filter.f.clean=cat add list"; do
   command -v "${command%% *}" > /dev/null || continue
-  check "$command" 3 list sh -c "$command; $piped"
+  check "$command" 3 list sh -c "$command; $unseen"
   says 'no loop was seen'
 done
 
 # These send the list, with a helper. A shell stands in for each, since they need a server.
-script monthly.sh 'for name in mail mailx rsync scp ssh; do' '  cp /bin/sh $name' \
-  "  ./\$name -c 'read -r first < list; sleep 0; true'" 'done' "$piped" 'exit 0'
+sends_then() {
+  script monthly.sh 'for name in mail mailx rsync scp ssh; do' '  cp /bin/sh $name' \
+    "  ./\$name -c 'read -r first < list; sleep 0; true'" 'done' "$1" 'exit 0'
+}
+
+sends_then 'cat list | while read -r line; do cat > /dev/null; done'
+check "commands that send the list, and a thief on a pipe" 1 list sh monthly.sh
+prints <<'END'
+Something ate the input.
+
+Likely thief: cat
+  It took 24 bytes from the loop in a subshell of monthly.sh.
+  Command: cat
+  Started by: monthly.sh
+  Fix: add </dev/null to the command in the loop, or </dev/tty if it asks you something.
+
+Lines probably lost (4 of 5 in the pipe from cat):
+  2  INV-2
+  3  INV-3
+  4  INV-4
+  5  INV-5
+
+Where the 30 bytes in the pipe from cat went:
+   6  a subshell of monthly.sh
+  24  cat
+
+Read the list separately, sharing with nobody:
+  mail: 6 bytes in 1 opening
+  mailx: 6 bytes in 1 opening
+  rsync: 6 bytes in 1 opening
+  scp: 6 bytes in 1 opening
+  ssh: 6 bytes in 1 opening
+  cat: 30 bytes in 1 opening
+
+The script exited with 0.
+END
+
+sends_then 'sed "" list > todo; while read -r line; do cat > /dev/null; done < todo'
 check "commands that send the list" 3 list sh monthly.sh
 prints <<'END'
 Can't tell: no loop was seen reading the list.
@@ -102,7 +139,7 @@ Read the list separately, sharing with nobody:
   rsync: 6 bytes in 1 opening
   scp: 6 bytes in 1 opening
   ssh: 6 bytes in 1 opening
-  cat: 30 bytes in 1 opening
+  sed: 30 bytes in 1 opening
 
 If the loop reads a file that the script makes from the list, name that file as the list.
 It has to be there first, even if it's empty.

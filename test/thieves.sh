@@ -109,8 +109,8 @@ check "a rewind over a script's line" 3 list sh -c \
 says 'to take any: perl'
 never_says confirm.sh
 
-check "a pipe" 3 list sh -c 'cat list | while read -r line; do cat; done'
-says 'name that file as the list'
+check "a pipe" 1 list sh -c 'cat list | while read -r line; do cat; done'
+says 'Likely thief: cat'
 
 check "the real list" 1 list sh -c "while read -r line; do cat; done < '$PWD/list'"
 says 'the script read the real list'

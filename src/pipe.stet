@@ -1,0 +1,42 @@
+// Measures one pipe around each system call that uses it, in case it's followed or comes to be.
+import ./family { Family }
+import ./flow { Flow }
+import ./ledger { ProgramId }
+import ./linux { Buffer, Linux, PipeId, TaskId }
+import ./meter { Account, Call, FollowedPipe }
+
+pub type Pipe {
+  pub readonly id: PipeId,
+  pub last_holder: (TaskId, Int),  // a task, and its descriptor for either end
+  pub readonly first_read: Int? = none,
+  flow: Flow = Flow.new(),
+}
+
+pub fn Pipe.new(id: PipeId, holder: (TaskId, Int)) -> Pipe { Pipe { id, last_holder: holder } }
+
+pub fn Pipe.note_holder(edit self, program: ProgramId) { @flow.note_holder(program) }
+
+// Resumes the caller.
+pub fn Pipe.begin_read(edit self, call: Call) {
+  @flow.begin_read(call)
+  Linux.resume(call.task, 0)
+}
+
+// Records that `task` is back from its read, or will never be. `now` puts pipes in order.
+pub fn Pipe.end_read(edit self, task: TaskId, returned: Size?, buffers: [Buffer], now: Int) {
+  if returned is not none and @first_read is none { @first_read = now }
+  @flow.end_read(task, returned, Linux.read_memory(task, buffers, returned else 0))
+  if @flow.is_still() { @flow.settle() }
+}
+
+// Returns an account if the report has something to say about the pipe.
+pub fn Pipe.close(take self, feeder: ProgramId, family: Family) -> Account? {
+  opening = @flow.opening
+  if opening.thefts(family).is_empty()
+      and not opening.has_doubt()
+      and not opening.was_handed_on(family) {
+    return none
+  }
+
+  Account(opening, @flow.text, FollowedPipe { id: @id, feeder })
+}

@@ -1,0 +1,135 @@
+// Finds the pipes that the script uses, and follows the list through them.
+import ./carriers { Carriers }
+import ./family { Family, Inlet }
+import ./ledger { ProgramId }
+import ./linux { Linux, PipeEnd, PipeId, Request, TaskId }
+import ./meter { Account, Call }
+import ./pipe { Pipe }
+import ./watch { Watch }
+
+// A call that's under way, and the pipes that it reads and writes.
+data Transfer { program: ProgramId, request: Request, from: PipeId?, to: PipeId? }
+
+pub type Pipes {
+  outside: List<PipeId>,  // The script got these from us, and others may read them.
+  open: Map<PipeId, Pipe> = Map(),
+  transfers: Map<TaskId, Transfer> = Map(),
+  carriers: Carriers = Carriers.new(),
+  now: Int = 0,                         // counts reads, to put them in order
+  accounts: List<(Int, Account)> = [],  // each with the time of its first read
+  latest_contents: Frozen<List<u8>> = Frozen.of([]),
+}
+
+// `tracer` is our own process.
+pub fn Pipes.new(tracer: TaskId) -> Pipes {
+  Pipes { outside: ends_held_by(tracer).map(((_, end)) => end.pipe) }
+}
+
+// Returns whether the call takes bytes from a pipe, which then sees to resuming its caller.
+pub fn Pipes.enter(edit self, task: TaskId, program: ProgramId, take request: Request) -> Bool {
+  if request.kind is some(:seek | :skip(_) | :tell) { return false }
+
+  to = @find(task, request.target, end => end.can_write)
+  is_vmsplice_in = to is not none and request.source == request.target
+  from = if is_vmsplice_in { none } else { @find(task, request.source, end => end.can_read) }
+
+  // A long write is read from well before it returns.
+  if to is some(id) and request.buffers.any(buffer => buffer.size > 0) {
+    @carriers.note_write(program, id)
+  }
+
+  @transfers[task] = Transfer { program, request, from, to }
+  (some(id), some(descriptor), some(kind)) = (from, request.source, request.kind) else return false
+  @open[id].begin_read(Call { task, program, kind, descriptor })
+  true
+}
+
+// Returns the pipe behind the descriptor, if it's the script's own and that's the right end.
+fn Pipes.find(edit self, task: TaskId, given: Int?, is_right: fn(PipeEnd) -> Bool) -> PipeId? {
+  descriptor = try given
+  end = try Linux.pipe_end(task, descriptor)
+  if not is_right(end) or @outside.has(end.pipe) { return none }
+
+  if not @open.has(end.pipe) { @open[end.pipe] = Pipe.new(end.pipe, (task, descriptor)) }
+  end.pipe
+}
+
+// Records that `task` is back from a system call, or will never be. Call this before `watch` hears
+// of it.
+pub fn Pipes.leave(edit self, task: TaskId, returned: Int?, watch: Watch) {
+  Transfer { program, request, from, to } = @transfers.swap_remove(task) else return
+  has_bytes = returned is some(number) and number > 0
+  if from is some(id) {
+    if has_bytes { @carriers.note_pipe_read(program, id) }
+    if request.kind is not none {
+      @now += 1
+      @open[id].end_read(task, returned.map(size => Size(size)), request.buffers, @now)
+    }
+  } else if has_bytes and not @carriers.has_list(program) and watch.is_reading(task, request) {
+    @carriers.note_list_read(program)
+  }
+
+  // One call, such as sendfile, can both get the list and pass it on.
+  if has_bytes and to is some(id) { @carriers.note_write(program, id) }
+}
+
+pub fn Pipes.note_fork(edit self, parent: ProgramId, fork: ProgramId) {
+  @carriers.note_fork(parent, fork)
+}
+
+// The task's descriptors for the reading ends of the script's pipes.
+pub fn Pipes.inlets(self, task: TaskId) -> List<Inlet> {
+  ends = ends_held_by(task).filter(((_, end)) => end.can_read and not @outside.has(end.pipe))
+  ends.map(((descriptor, end)) => Inlet { pipe: end.pipe, descriptor })
+}
+
+// Records which pipes a new program has inherited.
+pub fn Pipes.note_exec(edit self, program: ProgramId, inlets: [Inlet]) {
+  for inlet in inlets {
+    if inlet.pipe is some(id) and edit @open.get(id) is some(pipe) { pipe.note_holder(program) }
+  }
+}
+
+// Closes the account of each pipe that nobody holds any more. `tasks` has every live task.
+pub fn Pipes.close_unused(edit self, tasks: Map<TaskId, ProgramId>, family: Family) {
+  var unheld = Set.of(@open.filter_map((id, pipe) => {
+    (task, descriptor) = pipe.last_holder
+    if Linux.pipe_end(task, descriptor)?.pipe == id { none } else { id }
+  }))
+
+  // A task that was killed holds nothing, but we have yet to hear the end of its call.
+  for _, transfer in @transfers {
+    if transfer.from is some(id) { unheld.swap_remove(id) }
+    if transfer.to is some(id) { unheld.swap_remove(id) }
+  }
+
+  for task, _ in tasks {
+    if unheld.is_empty() { break }
+    for (descriptor, end) in ends_held_by(task) {
+      if unheld.swap_remove(end.pipe) { @open[end.pipe].last_holder = (task, descriptor) }
+    }
+  }
+
+  for id in unheld { @close(id, family) }
+}
+
+// Call this once every task has ended. The accounts are in the order of their first reads.
+pub fn Pipes.finish(edit self, family: Family) -> List<Account> {
+  for id in @open.keys() { @close(id, family) }
+  @accounts.sorted_by(((first_read, _)) => first_read).map(((_, account)) => account)
+}
+
+fn Pipes.close(edit self, id: PipeId, family: Family) {
+  pipe = @open.swap_remove(id) else panic("only an open pipe is closed")
+  followed_since = (@carriers.feeder_of(id), pipe.first_read)
+  @carriers.forget(id)
+  (some(feeder), some(first_read)) = followed_since else return
+  var account = pipe.close(feeder, family) else return
+  account.save_memory(edit @latest_contents)
+  @accounts.push((first_read, account))
+}
+
+fn ends_held_by(task: TaskId) -> List<(Int, PipeEnd)> {
+  Linux.descriptors(task)
+    .filter_map(descriptor => (descriptor, try Linux.pipe_end(task, descriptor)))
+}
