@@ -1,6 +1,7 @@
 // Measures one pipe around each system call that uses it, in case it's followed or comes to be.
 import ./family { Family }
 import ./flow { Flow }
+import ./habits { Habits }
 import ./ledger { ProgramId }
 import ./linux { Buffer, Linux, PipeId, TaskId }
 import ./meter { Account, Call, FollowedPipe }
@@ -8,7 +9,7 @@ import ./meter { Account, Call, FollowedPipe }
 pub type Pipe {
   pub readonly id: PipeId,
   pub last_holder: (TaskId, Int),  // a task, and its descriptor for either end
-  pub readonly first_read: Int? = none,
+  pub readonly habits: Habits = Habits.new(),
   flow: Flow = Flow.new(),
 }
 
@@ -22,9 +23,24 @@ pub fn Pipe.begin_read(edit self, call: Call) {
   Linux.resume(call.task, 0)
 }
 
-// Records that `task` is back from its read, or will never be. `now` puts pipes in order.
-pub fn Pipe.end_read(edit self, task: TaskId, returned: Size?, buffers: [Buffer], now: Int) {
-  if returned is not none and @first_read is none { @first_read = now }
+// Records that `task` is back from its read, or will never be. `now` puts reads in order.
+pub fn Pipe.end_read(
+  edit self,
+  task: TaskId,
+  program: ProgramId,
+  returned: Size?,
+  buffers: [Buffer],
+  now: Int,
+) {
+  if returned is some(size) {
+    @habits.note_read(
+      program,
+      asked_for_one: buffers.sum(buffer => min(buffer.size, 2)) == 1,
+      got: size,
+      now: now,
+    )
+  }
+
   @flow.end_read(task, returned, Linux.read_memory(task, buffers, returned else 0))
   if @flow.is_still() { @flow.settle() }
 }

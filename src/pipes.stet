@@ -1,6 +1,7 @@
 // Finds the pipes that the script uses, and follows the list through them.
 import ./carriers { Carriers }
 import ./family { Family, Inlet }
+import ./habits { PipeLoop }
 import ./ledger { ProgramId }
 import ./linux { Linux, PipeEnd, PipeId, Request, TaskId }
 import ./meter { Account, Call }
@@ -17,6 +18,7 @@ pub type Pipes {
   carriers: Carriers = Carriers.new(),
   now: Int = 0,                         // counts reads, to put them in order
   accounts: List<(Int, Account)> = [],  // each with the time of its first read
+  loops: List<PipeLoop> = [],
   latest_contents: Frozen<List<u8>> = Frozen.of([]),
 }
 
@@ -63,7 +65,7 @@ pub fn Pipes.leave(edit self, task: TaskId, returned: Int?, watch: Watch) {
     if has_bytes { @carriers.note_pipe_read(program, id) }
     if request.kind is not none {
       @now += 1
-      @open[id].end_read(task, returned.map(size => Size(size)), request.buffers, @now)
+      @open[id].end_read(task, program, returned.map(size => Size(size)), request.buffers, @now)
     }
   } else if has_bytes and not @carriers.has_list(program) and watch.is_reading(task, request) {
     @carriers.note_list_read(program)
@@ -113,17 +115,19 @@ pub fn Pipes.close_unused(edit self, tasks: Map<TaskId, ProgramId>, family: Fami
   for id in unheld { @close(id, family) }
 }
 
-// Call this once every task has ended. The accounts are in the order of their first reads.
-pub fn Pipes.finish(edit self, family: Family) -> List<Account> {
+// Call this once every task has ended. Both lists are in the order of their first reads.
+pub fn Pipes.finish(edit self, family: Family) -> (List<Account>, List<PipeLoop>) {
   for id in @open.keys() { @close(id, family) }
-  @accounts.sorted_by(((first_read, _)) => first_read).map(((_, account)) => account)
+  accounts = @accounts.sorted_by(((first_read, _)) => first_read).map(((_, account)) => account)
+  (accounts, @loops.sorted_by(found => found.first_read))
 }
 
 fn Pipes.close(edit self, id: PipeId, family: Family) {
   pipe = @open.swap_remove(id) else panic("only an open pipe is closed")
-  followed_since = (@carriers.feeder_of(id), pipe.first_read)
+  followed_since = (@carriers.feeder_of(id), pipe.habits.first_read())
   @carriers.forget(id)
   (some(feeder), some(first_read)) = followed_since else return
+  @loops.append(pipe.habits.loops(id, family))
   var account = pipe.close(feeder, family) else return
   account.save_memory(edit @latest_contents)
   @accounts.push((first_read, account))

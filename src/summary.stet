@@ -34,10 +34,11 @@ pub fn verdict(trace: Trace) -> Verdict {
     }
   }
 
-  // Nor is one given if only commands that can't be the loop read the list.
-  claim if result is :clear {
+  // Nor is one given if no loop read a pipe, and only commands that can't be the loop read the
+  // list.
+  claim if result is :clear and trace.pipe_loops.is_empty() {
     any account in trace.accounts {
-      any reader in account.opening.readers() {
+      account.pipe is none and any reader in account.opening.readers() {
         not trace.family.is_lone_command(reader) and not trace.family.is_plain_command(reader)
       }
     }
@@ -48,14 +49,17 @@ pub fn verdict(trace: Trace) -> Verdict {
   claim result is :clear | :thief | :handed_on
     or trace.was_stopped
     or trace.accounts.any(account => account.opening.has_doubt())
-    or every account in trace.accounts {
-      every reader in account.opening.readers() { not trace.family.is_script_or_subshell(reader) }
-    }
+    or (trace.pipe_loops.is_empty() and every account in trace.accounts {
+      account.pipe is not none or every reader in account.opening.readers() {
+        not trace.family.is_script_or_subshell(reader)
+      }
+    })
 
   // Handing on is reported just where the verdict would otherwise be :clear or :no_loop.
   claim (result is :handed_on)
     == (trace.accounts.any(account => account.opening.is_handed_on(trace.family))
-      and trace.accounts.any(account => not account.opening.readers().is_empty())
+      and (not trace.pipe_loops.is_empty()
+        or trace.accounts.any(account => not account.opening.readers().is_empty()))
       and not trace.accounts.any(account => account.opening.has_doubt())
       and not trace.was_stopped
       and result is not :thief)
@@ -66,14 +70,17 @@ pub fn verdict(trace: Trace) -> Verdict {
     :stopped
   } else if trace.accounts.any(account => account.opening.has_doubt()) {
     :doubtful
-  } else if trace.accounts.all(account => account.opening.readers().is_empty()) {
+  } else if trace.pipe_loops.is_empty()
+      and trace.accounts.all(account => account.opening.readers().is_empty()) {
     :unread
   } else if trace.accounts.any(account => account.opening.was_handed_on(trace.family)) {
     :handed_on
   } else {
     loops = trace.family.likely_loops()
-    has_seen_loop =
-      trace.accounts.any(account => account.opening.readers().any(id => loops.has(id)))
+    has_seen_loop = not trace.pipe_loops.is_empty() or trace.accounts.any(account => {
+      account.pipe is none and account.opening.readers().any(id => loops.has(id))
+    })
+
     if has_seen_loop { :clear } else { :no_loop }
   }
 }
@@ -98,6 +105,10 @@ pub fn write(trace: Trace) -> Text {
   }
 
   if not loners.is_empty() { paragraphs.push(describe_loners(loners)) }
+  if outcome is :clear and not trace.pipe_loops.is_empty() {
+    paragraphs.push(describe_pipe_loops(trace))
+  }
+
   if outcome is :no_loop { paragraphs.push(copy_hint) }
   if outcome is :handed_on { paragraphs.push(handed_on_hint) }
   if outcome is :unread { paragraphs.push(stdin_hint) }
@@ -129,6 +140,18 @@ fn describe_loners(loners: Map<Text, Tally>) -> Text {
   })
 
   paragraph("Read the list separately, sharing with nobody:", rows)
+}
+
+fn describe_pipe_loops(trace: Trace) -> Text {
+  rows = trace.pipe_loops
+    .group_by(found => trace.family.label(found.program))
+    .map((label, loops) => {
+      bytes = loops.sum(found => found.bytes).with_noun("byte", "bytes")
+      pipes = Set.of(loops.map(found => found.pipe)).size.with_noun("pipe", "pipes")
+      "{label}: {bytes} in {pipes}"
+    })
+
+  paragraph("Read a pipe to its end, and lost nothing:", rows)
 }
 
 const stdin_hint = "If you run the script as in `script < list`, try again with --stdin."

@@ -1,4 +1,6 @@
+import ./habits { PipeLoop }
 import ./ledger { ProgramId }
+import ./linux { PipeId }
 import ./opening { Opening }
 
 type Story = healthy | robbed | unexplained | handed_on
@@ -46,6 +48,32 @@ test "handing on outweighs only an all-clear, or having seen no loop" {
   expect verdict(trace_of([:handed_on, :robbed])) == :thief
   expect verdict(trace_of([:handed_on, :unexplained])) == :doubtful
   expect verdict(trace_of([:handed_on], was_stopped: true)) == :stopped
+}
+
+fn pipe_loop(program: Int, inode: u64, bytes: Int) -> PipeLoop {
+  PipeLoop { program: ProgramId(program), pipe: PipeId { inode }, bytes, first_read: 0 }
+}
+
+test "a loop on a pipe earns an all-clear, and only an all-clear lists it" (
+  stories: List<Story>,
+  was_stopped: Bool,
+) {
+  text = write(Trace { ..trace_of(stories, was_stopped), pipe_loops: [pipe_loop(0, 7, 24)] })
+  is_clear = stories.all(story => story is :healthy) and not was_stopped
+  expect text.starts_with("No thief") == is_clear
+  expect text.contains("lost nothing:\n  sh: 24 bytes in 1 pipe\n") == is_clear
+}
+
+test "loops with one name share a row, which counts each pipe once" {
+  var trace = trace_of([])
+  for _ in 0..2 { _ = trace.family.add_fork(ProgramId(0)) }
+  trace.pipe_loops = [
+    pipe_loop(2, 7, 5),
+    pipe_loop(0, 8, 1),
+    pipe_loop(3, 7, 0),
+    pipe_loop(3, 9, 4),
+  ]
+  expect write(trace).contains("  a subshell of sh: 9 bytes in 2 pipes\n  sh: 1 byte in 1 pipe\n")
 }
 
 test "every opening is in the report" (stories: List<Story>) {

@@ -4,6 +4,7 @@ import system
 import tasks
 import ./command { Command }
 import ./family { Family }
+import ./habits { PipeLoop }
 import ./linux { Ending, Event, Linux, Request, TaskId }
 import ./meter { Account, Call }
 import ./pipes { Pipes }
@@ -30,6 +31,7 @@ pub data Trace {
   // One for each opening of the list that was used, and then for each pipe that has to be
   // described.
   accounts: List<Account>,
+  pipe_loops: List<PipeLoop> = [],
   has_seen_real_list: Bool,
   ending: Ending,
   was_stopped: Bool,  // by a signal to us, or the timeout
@@ -71,10 +73,11 @@ pub fn run(job: Job) -> Trace {
     }
   }
 
-  accounts = tracer.watch.finish() + tracer.pipes.finish(tracer.processes.family)
+  (pipe_accounts, pipe_loops) = tracer.pipes.finish(tracer.processes.family)
   Trace {
     family: tracer.processes.family,
-    accounts,
+    accounts: tracer.watch.finish() + pipe_accounts,
+    pipe_loops,
     has_seen_real_list: tracer.watch.has_seen_real_list,
     ending: tracer.ending else panic("the script is our child, so its end is reported"),
     // Ctrl-C reaches the script too, which may have ended before the next tick.

@@ -58,6 +58,21 @@ Read the list separately, sharing with nobody:
 The script exited with 0.
 END
 
+script monthly.sh 'tail -n +2 list | while read -r line; do' '  id=$(echo "$line" | cut -c5-)' \
+  '  IFS=- read -r kind number <<< "$line"' '  cat < /dev/null' 'done' 'exit 0'
+check "a healthy loop, whose body has pipes of its own" 0 list bash monthly.sh
+prints <<'END'
+No thief shared the list's file position.
+
+Read the list separately, sharing with nobody:
+  tail: 30 bytes in 1 opening
+
+Read a pipe to its end, and lost nothing:
+  a subshell of monthly.sh: 24 bytes in 1 pipe
+
+The script exited with 0.
+END
+
 script monthly.sh 'set -e' 'cat list | while read -r line; do grep -q PAID; done'
 check "a loop that set -e ends" 3 list sh monthly.sh
 prints <<'END'
