@@ -1,5 +1,5 @@
-// A kernel with one file in it, the list. Tests act as its tasks.
-import ./linux { Borrowed, Buffer, Event, FileId, Linux, PipeEnd, TaskId }
+// A kernel with one file in it, the list, and some pipes. Tests act as its tasks.
+import ./linux { Borrowed, Buffer, Event, FileId, Linux, PipeEnd, PipeId, TaskId }
 
 pub shared type FakeLinux {
   pub contents: List<u8>,
@@ -9,6 +9,9 @@ pub shared type FakeLinux {
   pub processes: Map<Int, Int> = Map(),  // for each task that's a thread of another
   pub resumed: List<Int> = [],
   pub borrowed: Int = 0,
+  pub pipes: Map<PipeId, List<u8>> = Map(),    // the bytes that are waiting in each
+  pub ends: Map<(Int, Int), PipeEnd> = Map(),  // by task and descriptor
+  pub memories: Map<Int, List<u8>> = Map(),    // what each task last read from a pipe, or wrote
 }
 
 pub fn FakeLinux.new() -> FakeLinux { FakeLinux { contents: "a\nb\nc\nd\ne\nf\n".bytes } }
@@ -32,6 +35,24 @@ pub fn FakeLinux.read_bytes(edit self, task: Int, descriptor: Int, wanted: Int) 
   size = min(wanted, max(@contents.size - position, 0))
   position += size
   @counters.get_or_insert(task, 0) += size
+  size
+}
+
+pub fn FakeLinux.hold(edit self, task: Int, descriptor: Int, pipe: PipeId, can_read: Bool) {
+  @ends[(task, descriptor)] = PipeEnd { pipe, can_read, can_write: not can_read }
+  if not @pipes.has(pipe) { @pipes[pipe] = [] }
+}
+
+pub fn FakeLinux.write_pipe(edit self, task: Int, pipe: PipeId, bytes: [u8]) -> Size {
+  @pipes[pipe].extend(bytes)
+  @memories[task] = bytes
+  bytes.size
+}
+
+pub fn FakeLinux.read_pipe(edit self, task: Int, pipe: PipeId, wanted: Size) -> Size {
+  size = min(wanted, @pipes[pipe].size)
+  @memories[task] = @pipes[pipe][..size]
+  @pipes[pipe].remove_range(0, size)
   size
 }
 
@@ -62,14 +83,22 @@ pub FakeLinux is Linux {
   }
 
   fn read_path(self, _task: TaskId, _address: u64) -> List<u8>? { none }
-  fn read_memory(self, _task: TaskId, _buffers: [Buffer], _size: Size) -> List<u8> { [] }
+
+  fn read_memory(self, task: TaskId, buffers: [Buffer], size: Size) -> List<u8> {
+    if buffers.is_empty() or size == 0 { [] } else { @memories[task][..size] }
+  }
+
   fn identify(self, _path: [u8]) -> FileId? { FileId { device: 1, inode: 1 } }
 
   fn descriptors(self, task: TaskId) -> List<Int> {
-    @openings.keys().filter(key => key.0 == task).map(key => key.1)
+    (@openings.keys() + @ends.keys()).filter(key => key.0 == task).map(key => key.1)
   }
 
-  fn pipe_end(self, _task: TaskId, _descriptor: Int) -> PipeEnd? { none }
+  fn pipe_end(self, task: TaskId, descriptor: Int) -> PipeEnd? { @ends.get((task, descriptor)) }
+
+  fn count_unread(self, task: TaskId, descriptor: Int, pipe: PipeId) -> Size? {
+    if @ends.get((task, descriptor))?.pipe == pipe { @pipes[pipe].size } else { none }
+  }
 
   fn borrow(edit self, process: TaskId, descriptor: Int) -> Borrowed? {
     @borrowed += 1

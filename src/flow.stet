@@ -62,6 +62,11 @@ pub fn Flow.end_read(edit self, task: TaskId, returned: Size?, text: [u8]) {
 
 fn Turn.is_like(self, other: Turn) -> Bool { self == Turn { ..other, size: @size } }
 
+// Whether a read is under way that will end at once if the pipe has bytes.
+pub fn Flow.has_quick_read(self) -> Bool {
+  @reading.any(reading => not reading.call.kind.may_wait())
+}
+
 // Whether no call is under way.
 pub fn Flow.is_still(self) -> Bool { @reading.is_empty() }
 

@@ -12,6 +12,7 @@
 #include <stdlib.h>
 #include <string.h>
 #include <sys/file.h>
+#include <sys/ioctl.h>
 #include <sys/mman.h>
 #include <sys/param.h>
 #include <sys/prctl.h>
@@ -380,6 +381,27 @@ static PipeEndOrNone linux_pipe_end(int64_t task, int64_t descriptor) {
       lstat(link.text, &mode) < 0)
     return (PipeEndOrNone){0};
   return (PipeEndOrNone){true, {{inode}, mode.st_mode & S_IRUSR, mode.st_mode & S_IWUSR}};
+}
+
+// An end that we kept would stop a writer from being killed, or a reader from finding the end. So
+// whoever calls this closes it again at once.
+static int open_pipe(Link link, int flags, PipeId pipe) {
+  int end = open(link.text, flags | O_NONBLOCK | O_NOCTTY | O_CLOEXEC);
+  struct stat file;
+  if (end < 0 || (fstat(end, &file) == 0 && S_ISFIFO(file.st_mode) && file.st_ino == pipe.inode)) return end;
+  close(end);
+  return -1;
+}
+
+// This opens the end that the task has too, so nobody can tell.
+static IntOrNone linux_count_unread(int64_t task, int64_t descriptor, PipeId pipe) {
+  PipeEndOrNone held = linux_pipe_end(task, descriptor);
+  if (!held.is_some) return (IntOrNone){0};
+  int unread = 0, end = open_pipe(link_to(task, descriptor), held.value.can_read ? O_RDONLY : O_WRONLY, pipe);
+  if (end < 0) return (IntOrNone){0};
+  bool is_counted = ioctl(end, FIONREAD, &unread) == 0;
+  close(end);
+  return (IntOrNone){is_counted, unread};
 }
 
 static StetOutcome linux_borrow(int64_t process, int64_t descriptor, StetOutcome ok(BorrowedOrNone result)) {

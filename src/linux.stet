@@ -83,6 +83,10 @@ pub port Linux {
   // Returns none unless the descriptor can be seen, and is for an unnamed pipe.
   pipe_end(task: TaskId, descriptor: Int) readonly -> PipeEnd?
 
+  // How many bytes are waiting in the pipe that a stopped task has as this descriptor. Returns none
+  // if it no longer has, or that can't be seen.
+  count_unread(task: TaskId, descriptor: Int, pipe: PipeId) readonly -> Size?
+
   // Returns none if the descriptor can't be seen, or can't be read from.
   borrow(process: TaskId, descriptor: Int) -> Borrowed? fails glue.LibraryError
   give_up(file: Borrowed)

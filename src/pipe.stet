@@ -11,16 +11,34 @@ pub type Pipe {
   pub last_holder: (TaskId, Int),  // a task, and its descriptor for either end
   pub readonly habits: Habits = Habits.new(),
   flow: Flow = Flow.new(),
+  waiting: Deque<Call> = Deque(),
 }
 
 pub fn Pipe.new(id: PipeId, holder: (TaskId, Int)) -> Pipe { Pipe { id, last_holder: holder } }
 
 pub fn Pipe.note_holder(edit self, program: ProgramId) { @flow.note_holder(program) }
 
-// Resumes the caller.
+// Resumes the caller when it's its turn.
 pub fn Pipe.begin_read(edit self, call: Call) {
-  @flow.begin_read(call)
-  Linux.resume(call.task, 0)
+  @waiting.push_back(call)
+  @admit_waiting()
+}
+
+// Reads take turns, so that their order is known. But nobody is kept behind one that may be waiting
+// for another process, since a task that we keep can't get a signal or be told that there's
+// nothing.
+pub fn Pipe.admit_waiting(edit self) {
+  while @waiting.pop_front() is some(call) {
+    if @flow.has_quick_read()
+        and Linux.count_unread(call.task, call.descriptor, @id) is some(unread)
+        and unread > 0 {
+      @waiting.push_front(call)
+      return
+    }
+
+    @flow.begin_read(call)
+    Linux.resume(call.task, 0)
+  }
 }
 
 // Records that `task` is back from its read, or will never be. `now` puts reads in order.
@@ -41,8 +59,10 @@ pub fn Pipe.end_read(
     )
   }
 
+  @waiting.retain(call => call.task != task)
   @flow.end_read(task, returned, Linux.read_memory(task, buffers, returned else 0))
   if @flow.is_still() { @flow.settle() }
+  @admit_waiting()
 }
 
 // Returns an account if the report has something to say about the pipe.

@@ -92,6 +92,12 @@ pub fn Pipes.note_exec(edit self, program: ProgramId, inlets: [Inlet]) {
   }
 }
 
+// A reader that we can't see may have emptied a pipe, and left a read waiting with others behind
+// it.
+pub fn Pipes.admit_waiting(edit self) {
+  for _, edit pipe in @open { pipe.admit_waiting() }
+}
+
 // Closes the account of each pipe that nobody holds any more. `tasks` has every live task.
 pub fn Pipes.close_unused(edit self, tasks: Map<TaskId, ProgramId>, family: Family) {
   var unheld = Set.of(@open.filter_map((id, pipe) => {

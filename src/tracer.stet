@@ -93,6 +93,7 @@ fn is_canceled() -> Bool {
 
 fn Tracer.tend(edit self, is_overdue: Bool) {
   @watch.close_unused(@processes.running)
+  @pipes.admit_waiting()
   @pipes.close_unused(@processes.running, @processes.family)
   if is_overdue or is_canceled() { @is_stopping = true }
 

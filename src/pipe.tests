@@ -1,0 +1,64 @@
+import ./evidence { CallKind }
+import ./fake_linux { FakeLinux }
+import ./ledger { Owner }
+
+with Linux = FakeLinux.new()
+
+const only_pipe = PipeId { inode: 7 }
+const writer = 9
+
+// Tasks 1 to 3 can read the pipe, and each runs the program with its own number.
+fn pipe_with(text: Str) -> Pipe {
+  for task in [1, 2, 3] { Linux.hold(task, 0, only_pipe, can_read: true) }
+  Linux.hold(writer, 1, only_pipe, can_read: false)
+  _ = Linux.write_pipe(writer, only_pipe, text)
+  Pipe.new(only_pipe, (1, 0))
+}
+
+fn Pipe.begin(edit self, task: TaskId, kind: CallKind = :read) {
+  @begin_read(Call { task, program: ProgramId(task), kind, descriptor: 0 })
+}
+
+fn Pipe.complete(edit self, task: TaskId, size: Size) {
+  got = Linux.read_pipe(task, only_pipe, size)
+  @end_read(task, ProgramId(task), got, [Buffer { address: 0, size: u64(size) }], now: 0)
+}
+
+fn by(task: Int) -> Owner { :reader(ProgramId(task)) }
+
+// Each span's end and owner.
+fn Pipe.owners(self) -> List<(Size, Owner)> {
+  @flow.opening.ledger.spans.map(span => (span.end, span.owner))
+}
+
+test "tasks that read at once take turns, and each gets its own bytes" {
+  var pipe = pipe_with("a\nb\nc\n")
+  for task in [1, 2, 3] { pipe.begin(task) }
+  expect Linux.resumed == [1]
+  for task in [1, 2, 3] { pipe.complete(task, 2) }
+  expect Linux.resumed == [1, 2, 3]
+  expect pipe.owners() == [(2, by(1)), (4, by(2)), (6, by(3))]
+}
+
+test "nobody waits at an empty pipe, or behind a splice" {
+  (text, kind) = each(("", CallKind.read), ("a\n", CallKind.splice))
+  var pipe = pipe_with(text)
+  pipe.begin(1, kind)
+  pipe.begin(2)
+  expect Linux.resumed == [1, 2]
+}
+
+test "nobody is left waiting when the pipe is emptied unseen" {
+  var pipe = pipe_with("a\n")
+  for task in [1, 2] { pipe.begin(task) }
+  _ = Linux.read_pipe(3, only_pipe, 2)
+  pipe.admit_waiting()
+  expect Linux.resumed == [1, 2]
+}
+
+test "a task that's killed lets the next one go" {
+  var pipe = pipe_with("a\n")
+  for task in [1, 2, 3] { pipe.begin(task) }
+  for task in [2, 1] { pipe.end_read(task, ProgramId(task), none, [], now: 0) }
+  expect Linux.resumed == [1, 3]
+}
