@@ -13,9 +13,11 @@ data Reading { call: Call, first_turn: Size }
 pub type Flow {
   pub readonly opening: Opening = Opening.new(),
   pub readonly taken: Size = 0,  // how many bytes have been read
+  written: Size = 0,
   pub readonly text: List<u8> = [],
   turns: List<Turn> = [],  // These aren't in the opening yet, since they may turn out uncertain.
   reading: List<Reading> = [],
+  writing: List<TaskId> = [],
   has_been_tried: Bool = false,
 }
 
@@ -67,16 +69,29 @@ pub fn Flow.has_quick_read(self) -> Bool {
   @reading.any(reading => not reading.call.kind.may_wait())
 }
 
-// Whether no call is under way.
-pub fn Flow.is_still(self) -> Bool { @reading.is_empty() }
+pub fn Flow.begin_write(edit self, task: TaskId) { @writing.push(task) }
 
-// Enters the turns in the opening.
-pub fn Flow.settle(edit self) {
+pub fn Flow.end_write(edit self, task: TaskId, size: Size) {
+  @writing.retain(writer => writer != task)
+  @written += size
+}
+
+// Whether no call is under way. Only then do the calls' results say what the pipe should hold.
+pub fn Flow.is_still(self) -> Bool { @reading.is_empty() and @writing.is_empty() }
+
+// How many bytes were seen to go in, and not to come out.
+pub fn Flow.expected(self) -> Size { max(@written - @taken, 0) }
+
+// Enters the turns in the opening, given that the pipe holds `unread` bytes. If some have gone
+// unseen, there's no telling where among the turns that was.
+pub fn Flow.settle(edit self, unread: Size) {
   require @is_still()
 
+  unseen = max(@expected() - unread, 0)
   for turn in @turns {
     owner: Owner = match turn.doubt {
       some(doubt) => :uncertain(doubt)
+      none if unseen > 0 => :uncertain(:unconfirmed)
       none => :reader(turn.call.program)
     }
 
@@ -85,4 +100,8 @@ pub fn Flow.settle(edit self) {
   }
 
   @turns.clear()
+  @taken += unseen
+  @opening.move_to(@taken, :uncertain(:unseen))
+  @text.grow_to(@taken, '?')
+  @written = @taken + unread  // A writer may have gone unseen too.
 }

@@ -16,7 +16,7 @@ fn by(task: Int) -> Owner { :reader(ProgramId(task)) }
 
 // Each span's end and owner.
 fn Flow.owners(edit self) -> List<(Size, Owner)> {
-  @settle()
+  @settle(unread: 0)
   @opening.ledger.spans.map(span => (span.end, span.owner))
 }
 
@@ -54,8 +54,37 @@ test "a loop that finds the end is robbed, even if we hear of that before the th
   flow.begin(2)
   flow.read_text(1, "")
   flow.end(2, "a\n")
-  flow.settle()
+  flow.settle(unread: 0)
   expect flow.opening.thefts(family).map(theft => theft.thief) == [ProgramId(2)]
+}
+
+fn Flow.write_text(edit self, text: Str) {
+  @begin_write(9)
+  @end_write(9, text.size)
+}
+
+test "bytes that leave unseen between two counts are uncertain, and no others are" {
+  var flow = Flow.new()
+  flow.write_text("a\nb\nc\n")
+  flow.read_text(1, "a\n")
+  flow.settle(unread: 4)
+  flow.settle(unread: 2)
+  flow.read_text(1, "c\n")
+  expect flow.owners() == [(2, by(1)), (4, :uncertain(:unseen)), (6, by(1))]
+}
+
+test "so are the reads that they may have come before" {
+  var flow = Flow.new()
+  flow.write_text("a\nb\nc\n")
+  flow.read_text(1, "c\n")
+  expect flow.owners() == [(2, :uncertain(:unconfirmed)), (6, :uncertain(:unseen))]
+}
+
+test "bytes that came in unseen put nothing in doubt, and are missed if they go unseen" {
+  var flow = Flow.new()
+  flow.read_text(1, "a\n")
+  flow.settle(unread: 4)
+  expect flow.owners() == [(2, by(1)), (6, :uncertain(:unseen))]
 }
 
 type Task = Int where 1 <= it <= 3
@@ -80,11 +109,11 @@ test "however reads interleave, a byte goes to the one that took it or is uncert
       begun[task] = length
     }
 
-    if flow.is_still() and length == 0 { flow.settle() }
+    if flow.is_still() and length == 0 { flow.settle(unread: 0) }
   }
 
   for task, size in begun { flow.end(task, "x".repeat(size else 0)) }
-  flow.settle()
+  flow.settle(unread: 0)
   found = flow.opening.ledger.spans.flat_map(span => List.filled(span.size(), span.owner))
   expect found.size == truth.size
   for byte, owner in found {

@@ -4,7 +4,7 @@ import ./ledger { ProgramId }
 import ./linux { PipeId }
 
 data Habit {
-  first_read: Int,
+  first_read: MonotonicTime,
   bytes: Int = 0,
   is_bytewise: Bool = true,
   has_found_end: Bool = false,
@@ -13,19 +13,23 @@ data Habit {
 pub type Habits { by_program: Map<ProgramId, Habit> = Map() }
 
 // A program that read a pipe one byte at a time until it found the end, as the shell's read does.
-pub data PipeLoop { program: ProgramId, pipe: PipeId, bytes: Int, first_read: Int }
+pub data PipeLoop { program: ProgramId, pipe: PipeId, bytes: Int, first_read: MonotonicTime }
 
 pub fn Habits.new() -> Habits { Habits {} }
 
-// Records a read that succeeded. `now` puts reads in order.
-pub fn Habits.note_read(edit self, program: ProgramId, asked_for_one: Bool, got: Size, now: Int) {
+// Records a read that succeeded.
+pub fn Habits.note_read(
+  edit self,
+  program: ProgramId,
+  asked_for_one: Bool,
+  got: Size,
+  now: MonotonicTime,
+) {
   edit habit = @by_program.get_or_insert(program, Habit { first_read: now })
   habit.bytes += got
   if not asked_for_one { habit.is_bytewise = false }
   if got == 0 { habit.has_found_end = true }
 }
-
-pub fn Habits.first_read(self) -> Int? { @by_program.map((_, habit) => habit.first_read).min() }
 
 // In `while line=$(next)`, the subshell that finds the end has had no byte, but its run has. A
 // command that comes to a pipe that others have emptied hasn't read it.

@@ -10,7 +10,10 @@ fn loops_after(reads: [(ProgramId, Int, Size)]) -> List<(ProgramId, Int)> {
   _ = family.add_fork(family.add_exec(none, "monthly.sh", "sh monthly.sh"))
   _ = family.add_exec(script, "confirm.sh", "sh confirm.sh")
   _ = family.add_exec(script, "dd", "dd bs=1", is_plain: true)
-  for now, (program, asked, got) in reads { habits.note_read(program, asked == 1, got, now) }
+  for (program, asked, got) in reads {
+    habits.note_read(program, asked == 1, got, Clock.monotonic())
+  }
+
   habits.loops(PipeId { inode: 1 }, family).map(found => (found.program, found.bytes))
 }
 

@@ -9,6 +9,7 @@ import ./meter { Account, Call, FollowedPipe }
 pub type Pipe {
   pub readonly id: PipeId,
   pub last_holder: (TaskId, Int),  // a task, and its descriptor for either end
+  pub readonly first_read: MonotonicTime? = none,
   pub readonly habits: Habits = Habits.new(),
   flow: Flow = Flow.new(),
   waiting: Deque<Call> = Deque(),
@@ -36,37 +37,51 @@ pub fn Pipe.admit_waiting(edit self) {
       return
     }
 
+    @catch_up(call.task, call.descriptor)
     @flow.begin_read(call)
     Linux.resume(call.task, 0)
   }
 }
 
-// Records that `task` is back from its read, or will never be. `now` puts reads in order.
-pub fn Pipe.end_read(
-  edit self,
-  task: TaskId,
-  program: ProgramId,
-  returned: Size?,
-  buffers: [Buffer],
-  now: Int,
-) {
+// Records that the caller is back from its read, or will never be.
+pub fn Pipe.end_read(edit self, call: Call, returned: Size?, buffers: [Buffer]) {
   if returned is some(size) {
-    @habits.note_read(
-      program,
-      asked_for_one: buffers.sum(buffer => min(buffer.size, 2)) == 1,
-      got: size,
-      now: now,
-    )
+    now = Clock.monotonic()
+    @first_read = @first_read else now
+    asked_for_one = buffers.sum(buffer => min(buffer.size, 2)) == 1
+    @habits.note_read(call.program, asked_for_one, size, now)
   }
 
-  @waiting.retain(call => call.task != task)
-  @flow.end_read(task, returned, Linux.read_memory(task, buffers, returned else 0))
-  if @flow.is_still() { @flow.settle() }
+  @waiting.retain(other => other.task != call.task)
+  @flow.end_read(call.task, returned, Linux.read_memory(call.task, buffers, returned else 0))
+  @catch_up(call.task, call.descriptor)
   @admit_waiting()
+}
+
+// A write is never kept waiting.
+pub fn Pipe.begin_write(edit self, task: TaskId) { @flow.begin_write(task) }
+
+pub fn Pipe.end_write(edit self, task: TaskId, descriptor: Int, size: Size) {
+  @flow.end_write(task, size)
+  @catch_up(task, descriptor)
+}
+
+// Checks the calls' results against what the pipe holds, by a stopped task's descriptor.
+fn Pipe.catch_up(edit self, task: TaskId, descriptor: Int) {
+  if not @flow.is_still() { return }
+  @settle(
+    if @flow.expected() == 0 { 0 } else { Linux.count_unread(task, descriptor, @id) else return }
+  )
+}
+
+fn Pipe.settle(edit self, unread: Size) {
+  @flow.settle(unread)
+  if @first_read is none and @flow.taken > 0 { @first_read = Clock.monotonic() }
 }
 
 // Returns an account if the report has something to say about the pipe.
 pub fn Pipe.close(take self, feeder: ProgramId, family: Family) -> Account? {
+  @settle(@flow.expected())  // What was never read went with the pipe.
   opening = @flow.opening
   if opening.thefts(family).is_empty()
       and not opening.has_doubt()

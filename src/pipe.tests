@@ -11,17 +11,21 @@ const writer = 9
 fn pipe_with(text: Str) -> Pipe {
   for task in [1, 2, 3] { Linux.hold(task, 0, only_pipe, can_read: true) }
   Linux.hold(writer, 1, only_pipe, can_read: false)
-  _ = Linux.write_pipe(writer, only_pipe, text)
-  Pipe.new(only_pipe, (1, 0))
+  var pipe = Pipe.new(only_pipe, (1, 0))
+  pipe.begin_write(writer)
+  pipe.end_write(writer, 1, Linux.write_pipe(writer, only_pipe, text))
+  pipe
 }
 
-fn Pipe.begin(edit self, task: TaskId, kind: CallKind = :read) {
-  @begin_read(Call { task, program: ProgramId(task), kind, descriptor: 0 })
+fn call(task: TaskId, kind: CallKind = :read) -> Call {
+  Call { task, program: ProgramId(task), kind, descriptor: 0 }
 }
+
+fn Pipe.begin(edit self, task: TaskId, kind: CallKind = :read) { @begin_read(call(task, kind)) }
 
 fn Pipe.complete(edit self, task: TaskId, size: Size) {
   got = Linux.read_pipe(task, only_pipe, size)
-  @end_read(task, ProgramId(task), got, [Buffer { address: 0, size: u64(size) }], now: 0)
+  @end_read(call(task), got, [Buffer { address: 0, size: u64(size) }])
 }
 
 fn by(task: Int) -> Owner { :reader(ProgramId(task)) }
@@ -59,6 +63,24 @@ test "nobody is left waiting when the pipe is emptied unseen" {
 test "a task that's killed lets the next one go" {
   var pipe = pipe_with("a\n")
   for task in [1, 2, 3] { pipe.begin(task) }
-  for task in [2, 1] { pipe.end_read(task, ProgramId(task), none, [], now: 0) }
+  for task in [2, 1] { pipe.end_read(call(task), none, []) }
   expect Linux.resumed == [1, 3]
+}
+
+test "what's taken unseen between two reads is uncertain" {
+  var pipe = pipe_with("a\nb\nc\n")
+  pipe.begin(1)
+  pipe.complete(1, 2)
+  _ = Linux.read_pipe(2, only_pipe, 2)
+  pipe.begin(1)
+  pipe.complete(1, 2)
+  expect pipe.owners() == [(2, by(1)), (4, :uncertain(:unseen)), (6, by(1))]
+}
+
+test "a reader that's killed with its bytes leaves them uncertain" {
+  var pipe = pipe_with("a\nb\n")
+  pipe.begin(1)
+  _ = Linux.read_pipe(1, only_pipe, 2)
+  pipe.end_read(call(1), none, [])
+  expect pipe.owners() == [(2, :uncertain(:unseen))]
 }

@@ -16,8 +16,7 @@ pub type Pipes {
   open: Map<PipeId, Pipe> = Map(),
   transfers: Map<TaskId, Transfer> = Map(),
   carriers: Carriers = Carriers.new(),
-  now: Int = 0,                         // counts reads, to put them in order
-  accounts: List<(Int, Account)> = [],  // each with the time of its first read
+  accounts: List<(MonotonicTime, Account)> = [],  // each with the time of its first read
   loops: List<PipeLoop> = [],
   latest_contents: Frozen<List<u8>> = Frozen.of([]),
 }
@@ -35,9 +34,10 @@ pub fn Pipes.enter(edit self, task: TaskId, program: ProgramId, take request: Re
   is_vmsplice_in = to is not none and request.source == request.target
   from = if is_vmsplice_in { none } else { @find(task, request.source, end => end.can_read) }
 
-  // A long write is read from well before it returns.
-  if to is some(id) and request.buffers.any(buffer => buffer.size > 0) {
-    @carriers.note_write(program, id)
+  if to is some(id) {
+    // A long write is read from well before it returns.
+    if request.buffers.any(buffer => buffer.size > 0) { @carriers.note_write(program, id) }
+    @open[id].begin_write(task)
   }
 
   @transfers[task] = Transfer { program, request, from, to }
@@ -60,19 +60,25 @@ fn Pipes.find(edit self, task: TaskId, given: Int?, is_right: fn(PipeEnd) -> Boo
 // of it.
 pub fn Pipes.leave(edit self, task: TaskId, returned: Int?, watch: Watch) {
   Transfer { program, request, from, to } = @transfers.swap_remove(task) else return
-  has_bytes = returned is some(number) and number > 0
+  has_bytes = (returned else 0) > 0
   if from is some(id) {
     if has_bytes { @carriers.note_pipe_read(program, id) }
-    if request.kind is not none {
-      @now += 1
-      @open[id].end_read(task, program, returned.map(size => Size(size)), request.buffers, @now)
+    if request.source is some(descriptor) and request.kind is some(kind) {
+      @open[id].end_read(
+        Call { task, program, kind, descriptor },
+        returned.map(size => Size(size)),
+        request.buffers,
+      )
     }
   } else if has_bytes and not @carriers.has_list(program) and watch.is_reading(task, request) {
     @carriers.note_list_read(program)
   }
 
-  // One call, such as sendfile, can both get the list and pass it on.
-  if has_bytes and to is some(id) { @carriers.note_write(program, id) }
+  if to is some(id) and request.target is some(descriptor) {
+    // One call, such as sendfile, can both get the list and pass it on.
+    if has_bytes { @carriers.note_write(program, id) }
+    @open[id].end_write(task, descriptor, returned else 0)
+  }
 }
 
 pub fn Pipes.note_fork(edit self, parent: ProgramId, fork: ProgramId) {
@@ -130,7 +136,7 @@ pub fn Pipes.finish(edit self, family: Family) -> (List<Account>, List<PipeLoop>
 
 fn Pipes.close(edit self, id: PipeId, family: Family) {
   pipe = @open.swap_remove(id) else panic("only an open pipe is closed")
-  followed_since = (@carriers.feeder_of(id), pipe.habits.first_read())
+  followed_since = (@carriers.feeder_of(id), pipe.first_read)
   @carriers.forget(id)
   (some(feeder), some(first_read)) = followed_since else return
   @loops.append(pipe.habits.loops(id, family))

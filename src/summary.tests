@@ -51,7 +51,12 @@ test "handing on outweighs only an all-clear, or having seen no loop" {
 }
 
 fn pipe_loop(program: Int, inode: u64, bytes: Int) -> PipeLoop {
-  PipeLoop { program: ProgramId(program), pipe: PipeId { inode }, bytes, first_read: 0 }
+  PipeLoop {
+    program: ProgramId(program),
+    pipe: PipeId { inode },
+    bytes,
+    first_read: Clock.monotonic(),
+  }
 }
 
 test "a loop on a pipe earns an all-clear, and only an all-clear lists it" (

@@ -12,6 +12,11 @@ for way in readv preadv2 thread; do
   says '5  INV-5'
 done
 
+check "a process that can't be inspected" 3 list sh -c "cat list | $loop" private
+says 'Where the 30 bytes in the pipe from cat went:'
+says '24  uncertain'
+never_says 'Likely thief'
+
 # Each of these saves what it got, so its share in the report can be checked to the byte. The pipe
 # is full before they start.
 seq 5000 > long
