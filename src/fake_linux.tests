@@ -1,5 +1,5 @@
 // A kernel with one file in it, the list, and some pipes. Tests act as its tasks.
-import ./linux { Borrowed, Buffer, Event, FileId, Linux, PipeEnd, PipeId, TaskId }
+import ./linux { Borrowed, Buffer, Event, FileId, Linux, Pin, PipeEnd, PipeId, TaskId }
 
 pub shared type FakeLinux {
   pub contents: List<u8>,
@@ -9,6 +9,7 @@ pub shared type FakeLinux {
   pub processes: Map<Int, Int> = Map(),  // for each task that's a thread of another
   pub resumed: List<Int> = [],
   pub borrowed: Int = 0,
+  pub pinned: Int = 0,
   pub pipes: Map<PipeId, List<u8>> = Map(),    // the bytes that are waiting in each
   pub ends: Map<(Int, Int), PipeEnd> = Map(),  // by task and descriptor
   pub memories: Map<Int, List<u8>> = Map(),    // what each task last read from a pipe, or wrote
@@ -98,6 +99,17 @@ pub FakeLinux is Linux {
 
   fn count_unread(self, task: TaskId, descriptor: Int, pipe: PipeId) -> Size? {
     if @ends.get((task, descriptor))?.pipe == pipe { @pipes[pipe].size } else { none }
+  }
+
+  fn pin(edit self, _task: TaskId, descriptor: Int) -> Pin? {
+    @pinned += 1
+    Pin { descriptor }
+  }
+
+  fn unpin(edit self, _pin: Pin) { @pinned -= 1 }
+
+  fn count_pinned(self, _pin: Pin, pipe: PipeId) -> Size? {
+    if @ends.any((_, end) => end.pipe == pipe and end.can_read) { @pipes[pipe].size } else { none }
   }
 
   fn borrow(edit self, process: TaskId, descriptor: Int) -> Borrowed? {

@@ -7,6 +7,7 @@
 #include <limits.h>
 #include <linux/audit.h>
 #include <linux/kcmp.h>
+#include <poll.h>
 #include <signal.h>
 #include <stdio.h>
 #include <stdlib.h>
@@ -17,6 +18,7 @@
 #include <sys/param.h>
 #include <sys/prctl.h>
 #include <sys/ptrace.h>
+#include <sys/resource.h>
 #include <sys/socket.h>
 #include <sys/stat.h>
 #include <sys/syscall.h>
@@ -242,6 +244,7 @@ static Stop decode_entry(pid_t task, uint64_t number, const uint64_t *arguments)
     // This reads or writes, by which end of a pipe it's given.
     case SYS_vmsplice:
       return entering(first, (CallKindOrNone){true, {CallKind_splice}}, first, buffers_in(task, arguments[1], arguments[2]));
+    case SYS_exit_group: return (Stop){.kind = Stop_checkpoint};
     case SYS_flock: if (arguments[1] & LOCK_NB) return (Stop){.kind = Stop_locking}; break;
     case SYS_fcntl: if (is_lock_command(arguments[1])) return (Stop){.kind = Stop_locking}; break;
   }
@@ -250,7 +253,8 @@ static Stop decode_entry(pid_t task, uint64_t number, const uint64_t *arguments)
 
 static Stop decode_system_call(pid_t task) {
   struct __ptrace_syscall_info info;
-  if (ptrace(PTRACE_GET_SYSCALL_INFO, task, sizeof info, &info) > 0 && info.arch == NATIVE_ARCH) {
+  if (ptrace(PTRACE_GET_SYSCALL_INFO, task, sizeof info, &info) > 0) {
+    if (info.arch != NATIVE_ARCH) return (Stop){.kind = Stop_checkpoint};
     if (info.op == PTRACE_SYSCALL_INFO_ENTRY) return decode_entry(task, info.entry.nr, info.entry.args);
     if (info.op == PTRACE_SYSCALL_INFO_EXIT && info.exit.rval == -ENOEXEC) return (Stop){.kind = Stop_refused};
     if (info.op == PTRACE_SYSCALL_INFO_EXIT)
@@ -401,6 +405,27 @@ static IntOrNone linux_count_unread(int64_t task, int64_t descriptor, PipeId pip
   if (end < 0) return (IntOrNone){0};
   bool is_counted = ioctl(end, FIONREAD, &unread) == 0;
   close(end);
+  return (IntOrNone){is_counted, unread};
+}
+
+// Most of our descriptors are left for the openings of the list, which can't do without.
+static PinOrNone linux_pin(int64_t task, int64_t descriptor) {
+  struct rlimit limit;
+  int pin = open(link_to(task, descriptor).text, O_PATH | O_CLOEXEC);
+  bool is_spare = pin >= 0 && getrlimit(RLIMIT_NOFILE, &limit) == 0 && (rlim_t)pin < limit.rlim_cur / 4;
+  if (pin >= 0 && !is_spare) close(pin);
+  return (PinOrNone){is_spare, {pin}};
+}
+
+static void linux_unpin(Pin pin) { close(pin.descriptor); }
+
+// A pipe whose ends were all closed opens as a new, empty one. Only a writing end can tell.
+static IntOrNone linux_count_pinned(Pin pin, PipeId pipe) {
+  int unread = 0;
+  struct pollfd end = {.fd = open_pipe(link_to(getpid(), pin.descriptor), O_WRONLY, pipe)};
+  if (end.fd < 0) return (IntOrNone){0};
+  bool is_counted = ioctl(end.fd, FIONREAD, &unread) == 0 && poll(&end, 1, 0) == 0;
+  close(end.fd);
   return (IntOrNone){is_counted, unread};
 }
 

@@ -22,6 +22,7 @@ pub data Request {
 pub type Stop =
   | entering(Request)  // about to read, write or seek
   | locking            // about to take or ask about a file's lock, without waiting for it
+  | checkpoint         // about to exit, or in a 32-bit call, so it may have read without our seeing
   | leaving(Int?)      // back from any system call, with its result if it succeeded
   | forked(TaskId)     // started this process or thread
   | executed(TaskId)   // now runs another program, and had this id before
@@ -42,6 +43,9 @@ pub data PipeEnd { pipe: PipeId, can_read: Bool, can_write: Bool }
 
 // A descriptor of our own for a file that a task opened. It shares that task's position.
 pub data Borrowed { descriptor: Int }
+
+// A descriptor of our own that only names a pipe. It's neither end, so it keeps nobody waiting.
+pub data Pin { descriptor: Int }
 
 pub port Linux {
   // Our own environment, in order and byte for byte. An entry is usually NAME=VALUE. Env would hide
@@ -86,6 +90,13 @@ pub port Linux {
   // How many bytes are waiting in the pipe that a stopped task has as this descriptor. Returns none
   // if it no longer has, or that can't be seen.
   count_unread(task: TaskId, descriptor: Int, pipe: PipeId) readonly -> Size?
+
+  // Returns none if the descriptor can't be seen, or we have none to spare.
+  pin(task: TaskId, descriptor: Int) -> Pin?
+  unpin(pin: Pin)
+
+  // How many bytes are waiting in the pipe. Returns none if nobody holds its reading end.
+  count_pinned(pin: Pin, pipe: PipeId) readonly -> Size?
 
   // Returns none if the descriptor can't be seen, or can't be read from.
   borrow(process: TaskId, descriptor: Int) -> Borrowed? fails glue.LibraryError

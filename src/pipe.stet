@@ -3,7 +3,7 @@ import ./family { Family }
 import ./flow { Flow }
 import ./habits { Habits }
 import ./ledger { ProgramId }
-import ./linux { Buffer, Linux, PipeId, TaskId }
+import ./linux { Buffer, Linux, Pin, PipeId, TaskId }
 import ./meter { Account, Call, FollowedPipe }
 
 pub type Pipe {
@@ -13,6 +13,7 @@ pub type Pipe {
   pub readonly habits: Habits = Habits.new(),
   flow: Flow = Flow.new(),
   waiting: Deque<Call> = Deque(),
+  pin: Pin? = none,  // This reaches the pipe even if all who hold it are private.
 }
 
 pub fn Pipe.new(id: PipeId, holder: (TaskId, Int)) -> Pipe { Pipe { id, last_holder: holder } }
@@ -74,13 +75,30 @@ fn Pipe.catch_up(edit self, task: TaskId, descriptor: Int) {
   )
 }
 
+pub fn Pipe.pin_by(edit self, task: TaskId, descriptor: Int) {
+  if @pin is none { @pin = Linux.pin(task, descriptor) }
+}
+
+// Looks for bytes that have gone unseen, in case no call that we can see comes after them.
+pub fn Pipe.check(edit self) {
+  if @flow.is_still() and @flow.expected() > 0 and @count_by_pin() is some(unread) {
+    @settle(unread)
+  }
+}
+
+pub fn Pipe.has_reader(self) -> Bool { @count_by_pin() is not none }
+
+fn Pipe.count_by_pin(self) -> Size? { Linux.count_pinned(try @pin, @id) }
+
 fn Pipe.settle(edit self, unread: Size) {
   @flow.settle(unread)
   if @first_read is none and @flow.taken > 0 { @first_read = Clock.monotonic() }
 }
 
-// Returns an account if the report has something to say about the pipe.
-pub fn Pipe.close(take self, feeder: ProgramId, family: Family) -> Account? {
+// Returns an account if the pipe was followed, and the report has something to say about it.
+pub fn Pipe.close(take self, fed_by: ProgramId?, family: Family) -> Account? {
+  if @pin is some(pin) { Linux.unpin(pin) }
+  feeder = try fed_by
   @settle(@flow.expected())  // What was never read went with the pipe.
   opening = @flow.opening
   if opening.thefts(family).is_empty()

@@ -84,3 +84,15 @@ test "a reader that's killed with its bytes leaves them uncertain" {
   pipe.end_read(call(1), none, [])
   expect pipe.owners() == [(2, :uncertain(:unseen))]
 }
+
+test "a check finds bytes that were taken unseen, and not those that went with the last reader" {
+  var pipe = pipe_with("a\nb\n")
+  pipe.pin_by(writer, 1)
+  _ = Linux.read_pipe(2, only_pipe, 2)
+  pipe.check()
+  Linux.ends.clear()
+  Linux.pipes[only_pipe].clear()
+  pipe.check()
+  expect pipe.owners() == [(2, :uncertain(:unseen))]
+  expect pipe.close(none, Family.new()) is none and Linux.pinned == 0
+}

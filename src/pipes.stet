@@ -6,6 +6,7 @@ import ./ledger { ProgramId }
 import ./linux { Linux, PipeEnd, PipeId, Request, TaskId }
 import ./meter { Account, Call }
 import ./pipe { Pipe }
+import ./proc
 import ./watch { Watch }
 
 // A call that's under way, and the pipes that it reads and writes.
@@ -72,13 +73,22 @@ pub fn Pipes.leave(edit self, task: TaskId, returned: Int?, watch: Watch) {
     }
   } else if has_bytes and not @carriers.has_list(program) and watch.is_reading(task, request) {
     @carriers.note_list_read(program)
+  } else if has_bytes and not @open.is_empty() and request.source is some(descriptor) {
+    // A private process may have read any of them.
+    if proc.file_of(task, descriptor) is none { @check() }
   }
 
   if to is some(id) and request.target is some(descriptor) {
     // One call, such as sendfile, can both get the list and pass it on.
     if has_bytes { @carriers.note_write(program, id) }
+    if @carriers.feeder_of(id) is not none { @open[id].pin_by(task, descriptor) }
     @open[id].end_write(task, descriptor, returned else 0)
   }
+}
+
+// Looks for bytes that have left a followed pipe unseen.
+pub fn Pipes.check(edit self) {
+  for _, edit pipe in @open { pipe.check() }
 }
 
 pub fn Pipes.note_fork(edit self, parent: ProgramId, fork: ProgramId) {
@@ -124,7 +134,10 @@ pub fn Pipes.close_unused(edit self, tasks: Map<TaskId, ProgramId>, family: Fami
     }
   }
 
-  for id in unheld { @close(id, family) }
+  // We can't see what a private process holds.
+  for id in unheld {
+    if not @open[id].has_reader() { @close(id, family) }
+  }
 }
 
 // Call this once every task has ended. Both lists are in the order of their first reads.
@@ -136,13 +149,14 @@ pub fn Pipes.finish(edit self, family: Family) -> (List<Account>, List<PipeLoop>
 
 fn Pipes.close(edit self, id: PipeId, family: Family) {
   pipe = @open.swap_remove(id) else panic("only an open pipe is closed")
-  followed_since = (@carriers.feeder_of(id), pipe.first_read)
+  feeder = @carriers.feeder_of(id)
   @carriers.forget(id)
-  (some(feeder), some(first_read)) = followed_since else return
-  @loops.append(pipe.habits.loops(id, family))
+  if feeder is not none { @loops.append(pipe.habits.loops(id, family)) }
+
+  first_read = pipe.first_read
   var account = pipe.close(feeder, family) else return
   account.save_memory(edit @latest_contents)
-  @accounts.push((first_read, account))
+  @accounts.push((first_read else panic("only a pipe that was read has an account"), account))
 }
 
 fn ends_held_by(task: TaskId) -> List<(Int, PipeEnd)> {

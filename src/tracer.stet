@@ -117,6 +117,10 @@ fn Tracer.handle(edit self, event: Event) {
       @watch.close_unused(@processes.running)
       Linux.resume(task, 0)
     }
+    :checkpoint => {
+      @pipes.check()
+      Linux.resume(task, 0)
+    }
     :leaving(returned) => {
       @leave(task, returned)
       Linux.resume(task, 0)

@@ -17,6 +17,14 @@ says 'Where the 30 bytes in the pipe from cat went:'
 says '24  uncertain'
 never_says 'Likely thief'
 
+check "a private process that's the last to hold the pipe" 3 list sh -c \
+  'cat list | { read -r line; exec ./reader private-late; }'
+says 'Where the 18 bytes in the pipe from cat went:'
+says '12  uncertain'
+
+check "a private process that leaves the pipes alone" 0 list sh -c \
+  "cat list | { read -r line; }; cat list | $loop" private-elsewhere
+
 # Each of these saves what it got, so its share in the report can be checked to the byte. The pipe
 # is full before they start.
 seq 5000 > long

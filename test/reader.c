@@ -48,6 +48,14 @@ static void nibble_in_private(void) {
   while (read(0, buffer, 4) > 0) {}
 }
 
+// It's the pipe's only holder for a while before it reads, and closes it before it exits.
+static void read_late_in_private(void) {
+  prctl(PR_SET_DUMPABLE, 0);
+  usleep(300000);
+  read(0, buffer, 12);
+  close(0);
+}
+
 static void ask_position_until_end(void) {
   struct stat list;
   fstat(0, &list);
@@ -99,6 +107,8 @@ int main(int count, char **words) {
   if (!strcmp(way, "private") && prctl(PR_SET_DUMPABLE, 0) == 0) read_input(NULL);
   if (!strcmp(way, "write")) write(0, "INV-X\n", 6);
   if (!strcmp(way, "nibble")) nibble_in_private();
+  if (!strcmp(way, "private-late")) read_late_in_private();
+  if (!strcmp(way, "private-elsewhere") && prctl(PR_SET_DUMPABLE, 0) == 0) read(open("list", O_RDONLY), buffer, 1);
   if (!strcmp(way, "tell")) ask_position_until_end();
   if (!strcmp(way, "back")) step_back_often();
   if (!strncmp(way, "lock-", 5)) return lock_often(way);
