@@ -101,6 +101,8 @@ pub FakeLinux is Linux {
     if @ends.get((task, descriptor))?.pipe == pipe { @pipes[pipe].size } else { none }
   }
 
+  fn peek(self, _task: TaskId, _descriptor: Int, pipe: PipeId) -> List<u8> { @pipes[pipe] }
+
   fn pin(edit self, _task: TaskId, descriptor: Int) -> Pin? {
     @pinned += 1
     Pin { descriptor }

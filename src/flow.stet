@@ -3,6 +3,7 @@ import ./ledger { Doubt, Owner, ProgramId }
 import ./linux { TaskId }
 import ./meter { Call }
 import ./opening { Opening }
+import ./transcript { Transcript }
 
 // A finished try at reading, or several in a row by one program.
 data Turn { call: Call, size: Size, doubt: Doubt?, found_nothing: Bool }
@@ -14,10 +15,11 @@ pub type Flow {
   pub readonly opening: Opening = Opening.new(),
   pub readonly taken: Size = 0,  // how many bytes have been read
   written: Size = 0,
-  pub readonly text: List<u8> = [],
+  pub readonly transcript: Transcript = Transcript.new(),
   turns: List<Turn> = [],  // These aren't in the opening yet, since they may turn out uncertain.
   reading: List<Reading> = [],
   writing: List<TaskId> = [],
+  has_writers_overlapped: Bool = false,  // since no write was last under way
   has_been_tried: Bool = false,
 }
 
@@ -42,12 +44,12 @@ pub fn Flow.end_read(edit self, task: TaskId, returned: Size?, text: [u8]) {
   Reading { call, first_turn } = @reading.remove(index)
   size = returned else 0
   @taken += size
-  @text.extend(text)
-  @text.grow_to(@taken, '?')
+  @transcript.note_taken(size, text)
 
   // Calls that overlap may be reported in any order.
   var turn = Turn { call, size, doubt: none, found_nothing: returned == 0 }
   if size > 0 and @turns[first_turn..].any(other => other.size > 0) {
+    @transcript.note_disorder()
     turn.doubt = :overlap
     for edit other in @turns[first_turn..] { other.doubt = :overlap }
   }
@@ -69,9 +71,14 @@ pub fn Flow.has_quick_read(self) -> Bool {
   @reading.any(reading => not reading.call.kind.may_wait())
 }
 
-pub fn Flow.begin_write(edit self, task: TaskId) { @writing.push(task) }
+pub fn Flow.begin_write(edit self, task: TaskId) {
+  @has_writers_overlapped = not @writing.is_empty()
+  @writing.push(task)
+}
 
-pub fn Flow.end_write(edit self, task: TaskId, size: Size) {
+// `text` is as much as could be seen of the `size` bytes that went in.
+pub fn Flow.end_write(edit self, task: TaskId, size: Size, text: [u8]) {
+  if not @has_writers_overlapped { @transcript.note_sent(@written, text) }
   @writing.retain(writer => writer != task)
   @written += size
 }
@@ -81,6 +88,14 @@ pub fn Flow.is_still(self) -> Bool { @reading.is_empty() and @writing.is_empty()
 
 // How many bytes were seen to go in, and not to come out.
 pub fn Flow.expected(self) -> Size { max(@written - @taken, 0) }
+
+// Whether the pipe holds bytes whose text we don't know.
+pub fn Flow.lacks_text(self) -> Bool { @transcript.known_end() < @written }
+
+// `text` is what the pipe holds, unless somebody that we can't see has just been at it.
+pub fn Flow.note_unread(edit self, text: [u8]) {
+  if text.size == @expected() { @transcript.note_sent(@taken, text) }
+}
 
 // Enters the turns in the opening, given that the pipe holds `unread` bytes. If some have gone
 // unseen, there's no telling where among the turns that was.
@@ -102,6 +117,10 @@ pub fn Flow.settle(edit self, unread: Size) {
   @turns.clear()
   @taken += unseen
   @opening.move_to(@taken, :uncertain(:unseen))
-  @text.grow_to(@taken, '?')
-  @written = @taken + unread  // A writer may have gone unseen too.
+  @transcript.note_taken(unseen, [])
+
+  // A writer may have gone unseen too, and then the others' bytes aren't where we thought.
+  if @taken + unread > @written { @transcript.forget_sent() }
+  @written = @taken + unread
+  @transcript.keep()
 }

@@ -27,7 +27,7 @@ test "reads that follow each other each get their own bytes" {
   flow.read_text(2, "b\nc\n")
   flow.read_text(1, "")
   expect flow.owners() == [(2, by(1)), (6, by(2))]
-  expect flow.text == "a\nb\nc\n".bytes
+  expect flow.transcript.into_text() == "a\nb\nc\n".bytes
 }
 
 test "reads that overlap are uncertain if both get bytes, and those around them aren't" {
@@ -60,7 +60,7 @@ test "a loop that finds the end is robbed, even if we hear of that before the th
 
 fn Flow.write_text(edit self, text: Str) {
   @begin_write(9)
-  @end_write(9, text.size)
+  @end_write(9, text.size, text)
 }
 
 test "bytes that leave unseen between two counts are uncertain, and no others are" {
@@ -85,6 +85,27 @@ test "bytes that came in unseen put nothing in doubt, and are missed if they go 
   flow.read_text(1, "a\n")
   flow.settle(unread: 4)
   expect flow.owners() == [(2, by(1)), (6, :uncertain(:unseen))]
+}
+
+test "reads that overlap are put in the order that their text went in" {
+  var flow = Flow.new()
+  flow.write_text("ab")
+  flow.begin(2)
+  flow.read_text(1, "b")
+  flow.end(2, "a")
+  expect flow.transcript.into_text() == "ab".bytes
+}
+
+test "a writer's text isn't trusted if another writer may have come first" {
+  var flow = Flow.new()
+  is_seen = each(true, false)
+  if is_seen { flow.begin_write(8) }
+  flow.write_text("b")
+  if is_seen { flow.end_write(8, 1, "a") }
+  flow.begin(1)
+  flow.end_read(1, 2, [])
+  flow.settle(unread: 0)
+  expect flow.transcript.into_text() == "??".bytes
 }
 
 type Task = Int where 1 <= it <= 3

@@ -408,6 +408,22 @@ static IntOrNone linux_count_unread(int64_t task, int64_t descriptor, PipeId pip
   return (IntOrNone){is_counted, unread};
 }
 
+static Bytes linux_peek(int64_t task, int64_t descriptor, PipeId pipe) {
+  Bytes contents = {0};
+  int copy[2], end = open_pipe(link_to(task, descriptor), O_RDONLY, pipe);
+  if (end < 0) return contents;
+  if (pipe2(copy, O_CLOEXEC | O_NONBLOCK) == 0) {
+    fcntl(copy[1], F_SETPIPE_SZ, fcntl(end, F_GETPIPE_SZ));
+    tee(end, copy[1], INT_MAX, SPLICE_F_NONBLOCK);
+    char block[16384];
+    for (ssize_t size; (size = read(copy[0], block, sizeof block)) > 0;) stet_append(&contents, block, size);
+    close(copy[0]);
+    close(copy[1]);
+  }
+  close(end);
+  return contents;
+}
+
 // Most of our descriptors are left for the openings of the list, which can't do without.
 static PinOrNone linux_pin(int64_t task, int64_t descriptor) {
   struct rlimit limit;

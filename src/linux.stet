@@ -91,6 +91,9 @@ pub port Linux {
   // if it no longer has, or that can't be seen.
   count_unread(task: TaskId, descriptor: Int, pipe: PipeId) readonly -> Size?
 
+  // Copies those bytes, or as many as can be seen, and leaves them in the pipe.
+  peek(task: TaskId, descriptor: Int, pipe: PipeId) readonly -> List<u8>
+
   // Returns none if the descriptor can't be seen, or we have none to spare.
   pin(task: TaskId, descriptor: Int) -> Pin?
   unpin(pin: Pin)

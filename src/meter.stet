@@ -70,6 +70,12 @@ pub fn Meter.is_used_by(self, task: TaskId) -> Bool {
   @running.any(running => running.call.task == task)
 }
 
+// The bytes that the task's call has just passed, if nobody else's may have come first.
+pub fn Meter.passed_by(self, task: TaskId, size: Size) -> [u8]? {
+  running = try @running.first_where(running => running.call.task == task and running.is_alone)
+  @contents.slice(running.position, running.position + size)
+}
+
 // Resumes the caller when it's its turn.
 pub fn Meter.enter(edit self, call: Call) {
   // Nobody gets a byte for a call that hasn't been made yet.

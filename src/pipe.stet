@@ -59,11 +59,13 @@ pub fn Pipe.end_read(edit self, call: Call, returned: Size?, buffers: [Buffer]) 
   @admit_waiting()
 }
 
+pub fn Pipe.upcoming(self, size: Size) -> [u8] { @flow.transcript.upcoming(size) }
+
 // A write is never kept waiting.
 pub fn Pipe.begin_write(edit self, task: TaskId) { @flow.begin_write(task) }
 
-pub fn Pipe.end_write(edit self, task: TaskId, descriptor: Int, size: Size) {
-  @flow.end_write(task, size)
+pub fn Pipe.end_write(edit self, task: TaskId, descriptor: Int, size: Size, text: [u8]) {
+  @flow.end_write(task, size, text)
   @catch_up(task, descriptor)
 }
 
@@ -73,6 +75,8 @@ fn Pipe.catch_up(edit self, task: TaskId, descriptor: Int) {
   @settle(
     if @flow.expected() == 0 { 0 } else { Linux.count_unread(task, descriptor, @id) else return }
   )
+
+  if @flow.lacks_text() { @flow.note_unread(Linux.peek(task, descriptor, @id)) }
 }
 
 pub fn Pipe.pin_by(edit self, task: TaskId, descriptor: Int) {
@@ -107,5 +111,5 @@ pub fn Pipe.close(take self, fed_by: ProgramId?, family: Family) -> Account? {
     return none
   }
 
-  Account(opening, @flow.text, FollowedPipe { id: @id, feeder })
+  Account(opening, @flow.transcript.into_text(), FollowedPipe { id: @id, feeder })
 }

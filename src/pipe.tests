@@ -13,7 +13,7 @@ fn pipe_with(text: Str) -> Pipe {
   Linux.hold(writer, 1, only_pipe, can_read: false)
   var pipe = Pipe.new(only_pipe, (1, 0))
   pipe.begin_write(writer)
-  pipe.end_write(writer, 1, Linux.write_pipe(writer, only_pipe, text))
+  pipe.end_write(writer, 1, Linux.write_pipe(writer, only_pipe, text), text)
   pipe
 }
 
@@ -95,4 +95,13 @@ test "a check finds bytes that were taken unseen, and not those that went with t
   pipe.check()
   expect pipe.owners() == [(2, :uncertain(:unseen))]
   expect pipe.close(none, Family.new()) is none and Linux.pinned == 0
+}
+
+test "text that was spliced in and out is seen in between" {
+  var pipe = pipe_with("")
+  pipe.begin_write(writer)
+  pipe.end_write(writer, 1, Linux.write_pipe(writer, only_pipe, "a\nb\n"), [])
+  pipe.begin(1, :splice)
+  pipe.end_read(call(1, :splice), Linux.read_pipe(1, only_pipe, 4), [])
+  expect pipe.flow.transcript.into_text() == "a\nb\n".bytes
 }

@@ -60,29 +60,40 @@ fn Pipes.find(edit self, task: TaskId, given: Int?, is_right: fn(PipeEnd) -> Boo
 // Records that `task` is back from a system call, or will never be. Call this before `watch` hears
 // of it.
 pub fn Pipes.leave(edit self, task: TaskId, returned: Int?, watch: Watch) {
-  Transfer { program, request, from, to } = @transfers.swap_remove(task) else return
+  transfer = @transfers.swap_remove(task) else return
+  size = returned else 0
+  text = if transfer.to is none { [] } else { @text_of(task, transfer, size, watch) }
+  @end_read(task, transfer, returned, watch)
+  if transfer.to is some(id) and transfer.request.target is some(descriptor) {
+    // One call, such as sendfile, can both get the list and pass it on.
+    if size > 0 { @carriers.note_write(transfer.program, id) }
+    if @carriers.feeder_of(id) is not none { @open[id].pin_by(task, descriptor) }
+    @open[id].end_write(task, descriptor, size, text)
+  }
+}
+
+// As much as can be seen of the bytes that a call wrote.
+fn Pipes.text_of(self, task: TaskId, transfer: Transfer, size: Size, watch: Watch) -> List<u8> {
+  match transfer.from {
+    some(id) => @open[id].upcoming(size)
+    none if transfer.request.buffers.is_empty() => watch.passed_by(task, size)
+    none => Linux.read_memory(task, transfer.request.buffers, size)
+  }
+}
+
+fn Pipes.end_read(edit self, task: TaskId, transfer: Transfer, returned: Int?, watch: Watch) {
+  Transfer { program, request, from, .. } = transfer
+  descriptor = request.source else return
   has_bytes = (returned else 0) > 0
   if from is some(id) {
     if has_bytes { @carriers.note_pipe_read(program, id) }
-    if request.source is some(descriptor) and request.kind is some(kind) {
-      @open[id].end_read(
-        Call { task, program, kind, descriptor },
-        returned.map(size => Size(size)),
-        request.buffers,
-      )
-    }
+    kind = request.kind else return
+    call = Call { task, program, kind, descriptor }
+    @open[id].end_read(call, returned.map(size => Size(size)), request.buffers)
   } else if has_bytes and not @carriers.has_list(program) and watch.is_reading(task, request) {
     @carriers.note_list_read(program)
-  } else if has_bytes and not @open.is_empty() and request.source is some(descriptor) {
-    // A private process may have read any of them.
-    if proc.file_of(task, descriptor) is none { @check() }
-  }
-
-  if to is some(id) and request.target is some(descriptor) {
-    // One call, such as sendfile, can both get the list and pass it on.
-    if has_bytes { @carriers.note_write(program, id) }
-    if @carriers.feeder_of(id) is not none { @open[id].pin_by(task, descriptor) }
-    @open[id].end_write(task, descriptor, returned else 0)
+  } else if has_bytes and not @open.is_empty() and proc.file_of(task, descriptor) is none {
+    @check()  // A private process may have read any of them.
   }
 }
 

@@ -72,6 +72,15 @@ pub fn Watch.is_reading(self, task: TaskId, request: Request) -> Bool {
   @meters.any(meter => meter.is_used_by(task))
 }
 
+// The bytes that the task's call took from the list, if they're known.
+pub fn Watch.passed_by(self, task: TaskId, size: Size) -> List<u8> {
+  for meter in @meters {
+    if meter.passed_by(task, size) is some(text) { return text }
+  }
+
+  []
+}
+
 fn Watch.is_list_at(self, task: TaskId, descriptor: Int) -> Bool {
   proc.file_of(task, descriptor) is some(file) and @is_list(file)
 }
