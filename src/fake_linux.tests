@@ -10,10 +10,14 @@ pub shared type FakeLinux {
   pub resumed: List<Int> = [],
   pub borrowed: Int = 0,
   pub pinned: Int = 0,
+  pub scratch: List<u8> = [],
+  pub room: Size = 99,                         // for the scratch file
   pub pipes: Map<PipeId, List<u8>> = Map(),    // the bytes that are waiting in each
   pub ends: Map<(Int, Int), PipeEnd> = Map(),  // by task and descriptor
   pub memories: Map<Int, List<u8>> = Map(),    // what each task last read from a pipe, or wrote
 }
+
+const scratch_file = Borrowed { descriptor: -1 }
 
 pub fn FakeLinux.new() -> FakeLinux { FakeLinux { contents: "a\nb\nc\nd\ne\nf\n".bytes } }
 
@@ -126,7 +130,23 @@ pub FakeLinux is Linux {
   }
 
   fn position(self, file: Borrowed) -> Int { @positions[file.descriptor] }
-  fn read_from(self, _file: Borrowed, start: Size) -> List<u8> {
+
+  fn make_scratch(edit self, _folder: [u8]) -> Borrowed? {
+    if @room == 0 { return none }
+    @borrowed += 1
+    @scratch.clear()
+    scratch_file
+  }
+
+  fn append(edit self, _file: Borrowed, bytes: [u8]) -> Bool {
+    has_room = @scratch.size + bytes.size <= @room
+    @scratch.extend(bytes)
+    @scratch.truncate(@room)
+    has_room
+  }
+
+  fn read_from(self, file: Borrowed, start: Size) -> List<u8> {
+    if file == scratch_file { return @scratch[start..] }
     @contents.slice(start, @contents.size) else []
   }
 }

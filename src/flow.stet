@@ -89,6 +89,18 @@ pub fn Flow.is_still(self) -> Bool { @reading.is_empty() and @writing.is_empty()
 // How many bytes were seen to go in, and not to come out.
 pub fn Flow.expected(self) -> Size { max(@written - @taken, 0) }
 
+// Returns the program that has been the only one to try to read, if every byte is sure to be its
+// own.
+pub fn Flow.sole_reader(self) -> ProgramId? {
+  readers = @opening.readers()
+    + @turns.map(turn => turn.call.program)
+    + @reading.map(reading => reading.call.program)
+  first = try readers.first()
+  if readers.all(reader => reader == first) and not @opening.has_doubt() { first } else { none }
+}
+
+pub fn Flow.shed_over(edit self, limit: Size) -> List<u8>? { @transcript.shed_over(limit) }
+
 // Whether the pipe holds bytes whose text we don't know.
 pub fn Flow.lacks_text(self) -> Bool { @transcript.known_end() < @written }
 

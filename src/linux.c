@@ -468,6 +468,19 @@ static StetOutcome linux_position(Borrowed file, StetOutcome ok(int64_t result))
   return position >= 0 ? ok(position) : fail_in("lseek");
 }
 
+static BorrowedOrNone linux_make_scratch(Bytes folder) {
+  int file = open(c_string(folder), O_TMPFILE | O_RDWR | O_CLOEXEC, 0600);
+  return (BorrowedOrNone){file >= 0, {file}};
+}
+
+// A write past the limit on a file's size would kill us.
+static bool linux_append(Borrowed file, Bytes bytes) {
+  struct rlimit limit;
+  off_t size = lseek(file.descriptor, 0, SEEK_END);
+  return size >= 0 && getrlimit(RLIMIT_FSIZE, &limit) == 0 && size + bytes.size <= limit.rlim_cur &&
+         write(file.descriptor, bytes.data, bytes.size) == (ssize_t)bytes.size;
+}
+
 static StetOutcome linux_read_from(Borrowed file, int64_t start, StetOutcome ok(Bytes result)) {
   Bytes contents = {0};
   char block[16384];

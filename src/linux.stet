@@ -41,7 +41,7 @@ pub data PipeId { inode: u64 }
 
 pub data PipeEnd { pipe: PipeId, can_read: Bool, can_write: Bool }
 
-// A descriptor of our own for a file that a task opened. It shares that task's position.
+// A descriptor of our own. If it's for a file that a task opened, it shares that task's position.
 pub data Borrowed { descriptor: Int }
 
 // A descriptor of our own that only names a pipe. It's neither end, so it keeps nobody waiting.
@@ -111,6 +111,12 @@ pub port Linux {
     fails glue.LibraryError
 
   position(file: Borrowed) readonly -> Int fails glue.LibraryError
+
+  // Makes an empty file that has no name, and is gone once it's given up. Returns none if it can't.
+  make_scratch(folder: [u8]) -> Borrowed?
+
+  // Returns whether all of the bytes were written.
+  append(file: Borrowed, bytes: [u8]) -> Bool
 
   // Reads from `start` to the end of the file, without moving the position.
   read_from(file: Borrowed, start: Size) readonly -> List<u8> fails glue.LibraryError

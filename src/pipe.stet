@@ -5,6 +5,12 @@ import ./habits { Habits }
 import ./ledger { ProgramId }
 import ./linux { Buffer, Linux, Pin, PipeId, TaskId }
 import ./meter { Account, Call, FollowedPipe }
+import ./opening { Opening }
+import ./overflow { Overflow }
+import ./proc
+
+// How much of a pipe's text is kept in memory, and copied from one write.
+pub const text_limit = 8 * 1024 * 1024
 
 pub type Pipe {
   pub readonly id: PipeId,
@@ -12,6 +18,7 @@ pub type Pipe {
   pub readonly first_read: MonotonicTime? = none,
   pub readonly habits: Habits = Habits.new(),
   flow: Flow = Flow.new(),
+  overflow: Overflow = Overflow.new(),
   waiting: Deque<Call> = Deque(),
   pin: Pin? = none,  // This reaches the pipe even if all who hold it are private.
 }
@@ -99,17 +106,39 @@ fn Pipe.settle(edit self, unread: Size) {
   if @first_read is none and @flow.taken > 0 { @first_read = Clock.monotonic() }
 }
 
+// `tasks` has every live task, and `folder` is where text can be put aside.
+pub fn Pipe.save_memory(
+  edit self,
+  tasks: Map<TaskId, ProgramId>,
+  folder: [u8],
+  limit: Size = text_limit,
+) {
+  text = @flow.shed_over(limit) else return
+  @overflow.add(text, may_be_stolen: @has_rival(tasks), folder: folder)
+}
+
+// Whether anybody but its only reader has tried to read it, or could yet come back for more.
+fn Pipe.has_rival(self, tasks: Map<TaskId, ProgramId>) -> Bool {
+  reader = @flow.sole_reader() else return true
+  tasks.any((task, program) => {
+    program != reader and proc.pipe_ends(task).any(((_, end)) => end.pipe == @id and end.can_read)
+  })
+}
+
 // Returns an account if the pipe was followed, and the report has something to say about it.
 pub fn Pipe.close(take self, fed_by: ProgramId?, family: Family) -> Account? {
   if @pin is some(pin) { Linux.unpin(pin) }
-  feeder = try fed_by
   @settle(@flow.expected())  // What was never read went with the pipe.
-  opening = @flow.opening
-  if opening.thefts(family).is_empty()
-      and not opening.has_doubt()
-      and not opening.was_handed_on(family) {
-    return none
+  if fed_by is some(feeder) and is_notable(@flow.opening, family) {
+    var text = @overflow.into_text()
+    text.append(@flow.transcript.into_text())
+    return Account(@flow.opening, text, FollowedPipe { id: @id, feeder })
   }
 
-  Account(opening, @flow.transcript.into_text(), FollowedPipe { id: @id, feeder })
+  @overflow.discard()
+  none
+}
+
+fn is_notable(opening: Opening, family: Family) -> Bool {
+  not opening.thefts(family).is_empty() or opening.has_doubt() or opening.was_handed_on(family)
 }

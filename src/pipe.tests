@@ -105,3 +105,20 @@ test "text that was spliced in and out is seen in between" {
   pipe.end_read(call(1, :splice), Linux.read_pipe(1, only_pipe, 4), [])
   expect pipe.flow.transcript.into_text() == "a\nb\n".bytes
 }
+
+test "a long pipe's text is dropped only if nobody else has read it or holds its reading end" {
+  var pipe = pipe_with("a\nb\nc\n")
+  var tasks = Map.of([1, writer], task => (TaskId(task), ProgramId(task)))
+  (has_tried, holds) = (each(false, true), each(false, true))
+  if holds { tasks[2] = ProgramId(2) }
+  pipe.begin(1)
+  pipe.complete(1, 6)
+  if has_tried {
+    pipe.begin(3)
+    pipe.end_read(call(3), none, [])
+  }
+
+  pipe.save_memory(tasks, "/copy", limit: 4)
+  expect Linux.scratch == if has_tried or holds { "a\nb\nc\n".bytes } else { [] }
+  expect pipe.close(none, Family.new()) is none and Linux.borrowed == 0
+}

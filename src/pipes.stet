@@ -5,7 +5,7 @@ import ./habits { PipeLoop }
 import ./ledger { ProgramId }
 import ./linux { Linux, PipeEnd, PipeId, Request, TaskId }
 import ./meter { Account, Call }
-import ./pipe { Pipe }
+import ./pipe { Pipe, text_limit }
 import ./proc
 import ./watch { Watch }
 
@@ -14,6 +14,7 @@ data Transfer { program: ProgramId, request: Request, from: PipeId?, to: PipeId?
 
 pub type Pipes {
   outside: List<PipeId>,  // The script got these from us, and others may read them.
+  folder: List<u8>,       // where text can be put aside
   open: Map<PipeId, Pipe> = Map(),
   transfers: Map<TaskId, Transfer> = Map(),
   carriers: Carriers = Carriers.new(),
@@ -23,8 +24,8 @@ pub type Pipes {
 }
 
 // `tracer` is our own process.
-pub fn Pipes.new(tracer: TaskId) -> Pipes {
-  Pipes { outside: ends_held_by(tracer).map(((_, end)) => end.pipe) }
+pub fn Pipes.new(tracer: TaskId, folder: [u8]) -> Pipes {
+  Pipes { outside: proc.pipe_ends(tracer).map(((_, end)) => end.pipe), folder }
 }
 
 // Returns whether the call takes bytes from a pipe, which then sees to resuming its caller.
@@ -58,8 +59,14 @@ fn Pipes.find(edit self, task: TaskId, given: Int?, is_right: fn(PipeEnd) -> Boo
 }
 
 // Records that `task` is back from a system call, or will never be. Call this before `watch` hears
-// of it.
-pub fn Pipes.leave(edit self, task: TaskId, returned: Int?, watch: Watch) {
+// of it. `tasks` has every live task.
+pub fn Pipes.leave(
+  edit self,
+  task: TaskId,
+  returned: Int?,
+  watch: Watch,
+  tasks: Map<TaskId, ProgramId>,
+) {
   transfer = @transfers.swap_remove(task) else return
   size = returned else 0
   text = if transfer.to is none { [] } else { @text_of(task, transfer, size, watch) }
@@ -70,6 +77,10 @@ pub fn Pipes.leave(edit self, task: TaskId, returned: Int?, watch: Watch) {
     if @carriers.feeder_of(id) is not none { @open[id].pin_by(task, descriptor) }
     @open[id].end_write(task, descriptor, size, text)
   }
+
+  for used in [transfer.from, transfer.to] {
+    if used is some(id) { @open[id].save_memory(tasks, @folder) }
+  }
 }
 
 // As much as can be seen of the bytes that a call wrote.
@@ -77,7 +88,7 @@ fn Pipes.text_of(self, task: TaskId, transfer: Transfer, size: Size, watch: Watc
   match transfer.from {
     some(id) => @open[id].upcoming(size)
     none if transfer.request.buffers.is_empty() => watch.passed_by(task, size)
-    none => Linux.read_memory(task, transfer.request.buffers, size)
+    none => Linux.read_memory(task, transfer.request.buffers, min(size, text_limit))
   }
 }
 
@@ -108,7 +119,7 @@ pub fn Pipes.note_fork(edit self, parent: ProgramId, fork: ProgramId) {
 
 // The task's descriptors for the reading ends of the script's pipes.
 pub fn Pipes.inlets(self, task: TaskId) -> List<Inlet> {
-  ends = ends_held_by(task).filter(((_, end)) => end.can_read and not @outside.has(end.pipe))
+  ends = proc.pipe_ends(task).filter(((_, end)) => end.can_read and not @outside.has(end.pipe))
   ends.map(((descriptor, end)) => Inlet { pipe: end.pipe, descriptor })
 }
 
@@ -140,7 +151,7 @@ pub fn Pipes.close_unused(edit self, tasks: Map<TaskId, ProgramId>, family: Fami
 
   for task, _ in tasks {
     if unheld.is_empty() { break }
-    for (descriptor, end) in ends_held_by(task) {
+    for (descriptor, end) in proc.pipe_ends(task) {
       if unheld.swap_remove(end.pipe) { @open[end.pipe].last_holder = (task, descriptor) }
     }
   }
@@ -168,9 +179,4 @@ fn Pipes.close(edit self, id: PipeId, family: Family) {
   var account = pipe.close(feeder, family) else return
   account.save_memory(edit @latest_contents)
   @accounts.push((first_read else panic("only a pipe that was read has an account"), account))
-}
-
-fn ends_held_by(task: TaskId) -> List<(Int, PipeEnd)> {
-  Linux.descriptors(task)
-    .filter_map(descriptor => (descriptor, try Linux.pipe_end(task, descriptor)))
 }

@@ -1,5 +1,5 @@
 // Reads what /proc says about a task. Each answer is none if the task is gone or is private.
-import ./linux { FileId, Linux, TaskId }
+import ./linux { FileId, Linux, PipeEnd, TaskId }
 
 pub data Status { process: TaskId, parent: TaskId?, is_traced: Bool }
 
@@ -44,6 +44,12 @@ pub fn bytes_read(task: TaskId) -> Int? { field(try Linux.read_proc(task, "io"),
 
 pub fn file_of(task: TaskId, descriptor: Int) -> FileId? {
   Linux.identify("/proc/{task}/fd/{descriptor}")
+}
+
+// Each of the task's descriptors for an unnamed pipe.
+pub fn pipe_ends(task: TaskId) -> List<(Int, PipeEnd)> {
+  Linux.descriptors(task)
+    .filter_map(descriptor => (descriptor, try Linux.pipe_end(task, descriptor)))
 }
 
 // The file that the task would find at `path`.

@@ -60,7 +60,7 @@ pub fn run(job: Job) -> Trace {
   variables = job.variables.map(variable => system.raw_name_bytes(variable))
   script = Linux.start(words, folder, variables, input)
   ourselves = proc.status(script)?.parent else panic("the script is our child until we wait for it")
-  var tracer = Tracer { script, watch: Watch.new(job.list), pipes: Pipes.new(ourselves) }
+  var tracer = Tracer { script, watch: Watch.new(job.list), pipes: Pipes.new(ourselves, folder) }
   started = Clock.monotonic()
   var last_tick = started
   while Linux.wait() is some(events) {
@@ -167,7 +167,7 @@ fn Tracer.enter(edit self, task: TaskId, request: Request) {
 }
 
 fn Tracer.leave(edit self, task: TaskId, returned: Int?) {
-  @pipes.leave(task, returned, @watch)
+  @pipes.leave(task, returned, @watch, @processes.running)
   @watch.leave(task, returned)
 }
 

@@ -17,10 +17,10 @@ test "what was sent stands in for text that wasn't seen, as far as it's known" {
 }
 
 type Length = Size where it <= 4
-type Step = send(Length) | take_seen(Length) | take_unseen(Length) | keep
+type Step = send(Length) | take_seen(Length) | take_unseen(Length) | keep | shed(Length)
 
 test "if every write was seen, the text is right however it was read" (steps: List<Step>) {
-  var transcript = Transcript.new(), stream = List<u8>(), taken = 0
+  var transcript = Transcript.new(), stream = List<u8>(), taken = 0, shed = List<u8>()
   for step in steps {
     match step {
       :send(size) => {
@@ -34,8 +34,9 @@ test "if every write was seen, the text is right however it was read" (steps: Li
         taken += text.size
       }
       :keep => transcript.keep()
+      :shed(limit) => shed.append(transcript.shed_over(limit * 3) else [])
     }
   }
 
-  expect transcript.into_text() == stream[..taken]
+  expect shed + transcript.into_text() == stream[..taken]
 }
