@@ -35,6 +35,13 @@ pub fn Carriers.note_fork(edit self, parent: ProgramId, fork: ProgramId) {
 }
 
 pub fn Carriers.note_write(edit self, program: ProgramId, pipe: PipeId) {
+  // A pipe is followed once a program that has the list writes to it, and keeps that first name.
+  claim @feeder_of(pipe)
+    == ((old self).feeder_of(pipe) else if (old self).has_list(program) { program } else { none })
+  claim every other: PipeId {
+    other == pipe or @feeder_of(other) == (old self).feeder_of(other)
+  }
+
   if @feeders.has(pipe) or not @has_list(program) { return }
   @feeders[pipe] = program
   if @early_readers.swap_remove(pipe) is some(readers) { @programs.add_all(readers) }

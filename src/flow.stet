@@ -22,6 +22,10 @@ pub type Flow {
   has_writers_overlapped: Bool = false,  // since no write was last under way
   has_been_tried: Bool = false,
 }
+  // Every byte that was read is in the opening, which gives it one owner, or is on its way there.
+  claim @opening.ledger.position == @opening.ledger.passed()
+  claim @opening.ledger.passed() + @turns.sum(turn => turn.size) == @taken
+  claim every turn in @turns { turn.size == 0 or not turn.found_nothing }
 
 pub fn Flow.new() -> Flow { Flow {} }
 
@@ -39,6 +43,11 @@ pub fn Flow.begin_read(edit self, call: Call) {
 // could be seen of what it got.
 pub fn Flow.end_read(edit self, task: TaskId, returned: Size?, text: [u8]) {
   require text.size <= (returned else 0)
+
+  // All that the read got is counted.
+  claim if (old @reading).any(reading => reading.call.task == task) {
+    @taken == old @taken + (returned else 0)
+  }
 
   index = @reading.find_where(reading => reading.call.task == task) else return
   Reading { call, first_turn } = @reading.remove(index)
@@ -114,8 +123,21 @@ pub fn Flow.note_unread(edit self, text: [u8]) {
 pub fn Flow.settle(edit self, unread: Size) {
   require @is_still()
 
+  // Each byte that was seen to come out, or went in and is no longer there, now has an owner.
+  claim @opening.ledger.passed() == @taken == max(old @taken, old @written - unread)
+
+  // Bytes only go to a program that read, and then only if none are missing.
+  claim before Opening.move_to(_, _, mover) {
+    mover is :uncertain(_)
+      or (old @written - unread <= old @taken
+        and any turn in old @turns { mover == :reader(turn.call.program) and turn.doubt is none })
+  }
+
   unseen = max(@expected() - unread, 0)
-  for turn in @turns {
+  for at, turn in @turns {
+    invariant @opening.ledger.position == @opening.ledger.passed()
+    invariant @opening.ledger.passed() + @turns[at..].sum(later => later.size) == @taken
+
     owner: Owner = match turn.doubt {
       some(doubt) => :uncertain(doubt)
       none if unseen > 0 => :uncertain(:unconfirmed)

@@ -34,6 +34,23 @@ pub fn Habits.note_read(
 // In `while line=$(next)`, the subshell that finds the end has had no byte, but its run has. A
 // command that comes to a pipe that others have emptied hasn't read it.
 pub fn Habits.loops(self, pipe: PipeId, family: Family) -> List<PipeLoop> {
+  claim every found in result {
+    not family.is_plain_command(found.program)
+      and @by_program.get(found.program) is some(habit)
+      and habit.is_bytewise
+      and habit.has_found_end
+      and found.bytes == habit.bytes
+  }
+
+  claim every program, habit in @by_program {
+    if habit.is_bytewise
+        and habit.has_found_end
+        and habit.bytes > 0
+        and not family.is_plain_command(program) {
+      any found in result { found.program == program }
+    }
+  }
+
   bytewise = @by_program.filter((id, habit) => habit.is_bytewise and not family.get(id).is_plain)
   runs = Set.of(bytewise.filter_map((id, habit) => {
     if habit.bytes > 0 { family.get(id).run } else { none }

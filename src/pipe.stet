@@ -37,6 +37,10 @@ pub fn Pipe.begin_read(edit self, call: Call) {
 // for another process, since a task that we keep can't get a signal or be told that there's
 // nothing.
 pub fn Pipe.admit_waiting(edit self) {
+  claim if succeeds and not @waiting.is_empty() {
+    @flow.has_quick_read() and last Linux.count_unread returned some(unread) and unread > 0
+  }
+
   while @waiting.pop_front() is some(call) {
     if @flow.has_quick_read()
         and Linux.count_unread(call.task, call.descriptor, @id) is some(unread)
@@ -127,6 +131,21 @@ fn Pipe.has_rival(self, tasks: Map<TaskId, ProgramId>) -> Bool {
 
 // Returns an account if the pipe was followed, and the report has something to say about it.
 pub fn Pipe.close(take self, fed_by: ProgramId?, family: Family) -> Account? {
+  claim if succeeds and result is some(account) {
+    fed_by is not none
+      and account.pipe?.feeder == fed_by
+      and account.pipe?.id == @id
+      and account.opening.ledger.passed() == old @flow.taken
+      and is_worth_describing(account.opening, family)
+  }
+
+  // A followed pipe is only left out if it has nothing to report.
+  claim if succeeds and result is none and fed_by is not none {
+    any is_notable(opening, _) returned _ {
+      opening.ledger.passed() == old @flow.taken and not is_worth_describing(opening, family)
+    }
+  }
+
   if @pin is some(pin) { Linux.unpin(pin) }
   @settle(@flow.expected())  // What was never read went with the pipe.
   if fed_by is some(feeder) and is_notable(@flow.opening, family) {
@@ -139,6 +158,14 @@ pub fn Pipe.close(take self, fed_by: ProgramId?, family: Family) -> Account? {
   none
 }
 
+spec fn is_worth_describing(opening: Opening, family: Family) -> Bool {
+  opening.has_theft(family)
+    or opening.is_handed_on(family)
+    or any span in opening.ledger.spans { span.owner is :uncertain(_) }
+}
+
 fn is_notable(opening: Opening, family: Family) -> Bool {
+  claim result == is_worth_describing(opening, family)
+
   not opening.thefts(family).is_empty() or opening.has_doubt() or opening.was_handed_on(family)
 }

@@ -22,6 +22,7 @@ pub type Pipes {
   loops: List<PipeLoop> = [],
   latest_contents: Frozen<List<u8>> = Frozen.of([]),
 }
+  claim every id, pipe in @open { pipe.id == id }
 
 // `tracer` is our own process.
 pub fn Pipes.new(tracer: TaskId, folder: [u8]) -> Pipes {
@@ -30,6 +31,16 @@ pub fn Pipes.new(tracer: TaskId, folder: [u8]) -> Pipes {
 
 // Returns whether the call takes bytes from a pipe, which then sees to resuming its caller.
 pub fn Pipes.enter(edit self, task: TaskId, program: ProgramId, take request: Request) -> Bool {
+  // A read is only passed to the pipe whose reading end the kernel said that it's on.
+  claim before Pipe.begin_read(pipe, call) {
+    call.task == task
+      and call.program == program
+      and request.source == call.descriptor
+      and any Linux.pipe_end(holder, descriptor) returned some(end) {
+        holder == task and descriptor == call.descriptor and end.pipe == pipe.id and end.can_read
+      }
+  }
+
   if request.kind is some(:seek | :skip(_) | :tell) { return false }
 
   to = @find(task, request.target, end => end.can_write)
