@@ -2,13 +2,13 @@
 import io
 import system
 import tasks
+import unix { Process }
 import ./command { Command }
 import ./family { Family }
 import ./habits { PipeLoop }
 import ./linux { Ending, Event, Linux, Request, TaskId }
 import ./meter { Account, Call }
 import ./pipes { Pipes }
-import ./proc
 import ./processes { Processes }
 import ./watch { ListPaths, Watch }
 
@@ -59,8 +59,12 @@ pub fn run(job: Job) -> Trace {
   folder = system.raw_name_bytes(job.folder)
   variables = job.variables.map(variable => system.raw_name_bytes(variable))
   script = Linux.start(words, folder, variables, input)
-  ourselves = proc.status(script)?.parent else panic("the script is our child until we wait for it")
-  var tracer = Tracer { script, watch: Watch.new(job.list), pipes: Pipes.new(ourselves, folder) }
+  var tracer = Tracer {
+    script,
+    watch: Watch.new(job.list),
+    pipes: Pipes.new(Process.pid(), folder),
+  }
+
   started = Clock.monotonic()
   var last_tick = started
   while Linux.wait() is some(events) {
