@@ -53,5 +53,5 @@ Rules 3, 4, 6, 7 and 9 hold for a followed pipe as for an opening. Its size is w
 - A pipe or a loop was first read when a read first came back with bytes or the end, and not when it began to wait.
 - As with an opening, a command that was started before anybody tried to read a pipe isn't listed as holding it.
 - Reads of a pipe take turns while it has bytes. Nobody waits at an empty one, and reads that then overlap are uncertain if more than one of them gets bytes.
-- If bytes leave a pipe unseen, they're uncertain, and so is all that was read since the pipe was last counted. It can't be counted during a write, so with a long list that may take in the loop's own lines.
-- A byte of a pipe whose text couldn't be seen is shown as `?`, and lines may then be miscounted. That takes both a writer and a reader that can't be copied, as with `splice` at both ends of a long list. The start of a line of over a megabyte may be shown that way too.
+- If bytes leave a pipe unseen, they're uncertain, and so is all that was read since the pipe was last counted. It can't be counted during a write, so with a long list that may take in the loop's own lines. Bytes that both go in and come out unseen aren't counted.
+- A byte of a pipe whose text couldn't be seen is shown as `?`, and lines may then be miscounted. That takes a reader that's private or splices, and a writer that's private, overlaps another, or splices from anything but the list or a pipe's known text. Text that was dropped to save memory is shown that way too, which can only be the start of a line of over a megabyte.

@@ -40,17 +40,41 @@ The form is `who-ate-the-input [--stdin] [--timeout 30s] LIST SCRIPT [ARGUMENT..
 
 An argument that's the full path of something in the folder is pointed at the copy. So is each part between the colons of every inherited variable, such as PATH, HOME or SHOP_DIR, and PWD is set to the copy. All else in the environment reaches the script byte for byte. A variable that names a folder above yours is left alone, so `cd ~/shop` still reaches the real folder when HOME is above it.
 
+## Loops that are fed by a pipe
+The list is followed through pipes, as in `done < <(sort list)`, `done <<< "$(<list)"`, or example/piped.sh:
+
+    grep -v Ada invoices.txt | while read -r number customer; do
+      ./send.sh "$number" "$customer"
+    done
+
+The thief is named in the same way. Lines are shown and numbered as they came out of the pipe, and the totals count only what was read from it:
+
+    Lines probably lost (2 of 3 in the pipe from grep):
+      2  INV-103 Corner Books
+      3  INV-104 Delta Flowers
+
+    Where the 64 bytes in the pipe from grep went:
+      21  a subshell of piped.sh
+      43  cat
+      Held the pipe, but weren't seen to take any: send.sh, mkdir
+
+A program *has the list* once it has read from the list or from a followed pipe. So has a subshell that it makes afterward, but not a command that it starts. An unnamed pipe is *followed* if a program that has the list writes to it, and is called after the first such writer. All of its bytes then count, and it's judged like one opening of the list. It's only described if it has a theft or an uncertain byte, or was handed on. Other pipes never affect the report.
+
+**Named pipes and files made from the list aren't followed.** That includes a here-string that the shell keeps in a file, as bash does with a long one, and with all of them before version 5.1. If the loop reads a file that the script makes, name that file as the list. It has to be there first, even if it's empty.
+
+A pipe's text is kept in memory up to 8 MB. Beyond that it's dropped if its only reader is also the only one to hold it, as in `tar c . | gzip`. Otherwise it goes to a nameless file on the copy's disk until the pipe is closed, or stays in memory if the disk won't take it. That's so for any of the script's pipes, since each may come to be followed.
+
 ## Names
 A program is called by its whole file name, without its folder. A script is called by its own file name when it's run directly, when its first line goes through `env` to any interpreter, and when it's the first argument of `sh`, `dash` or `bash`. Anything else, such as `bash -c …`, `bash -x monthly.sh` or `perl confirm.pl`, keeps the command's name.
 
 In "Where the list's bytes went", stolen bytes never share a row with other bytes. If one name has both kinds, the stolen ones are marked, as in `12  bash (stolen)`.
 
 ## When it can't tell
-An all-clear needs the list to have been read, or tried, by the script that you gave, by a subshell, or by a program that started another command. Otherwise the report begins "Can't tell: no loop was seen reading the list", and the exit code is 3. That's what you get for `cat list | while …`, since a pipe has no file position, and for a loop over a sorted copy. A common plain command, such as `cat` or `sort`, never counts, even if you give it as the script or it starts a helper.
+An all-clear needs the list to have been read, or tried, by the script that you gave, by a subshell, or by a program that started another command. Or else a program or subshell has to have read a followed pipe one byte at a time until it found the end, as the shell's `read` does. The all-clear lists those, and no other reading of a pipe counts. Otherwise the report begins "Can't tell: no loop was seen reading the list", and the exit code is 3. That's what you get for a loop over a sorted copy. A common plain command, such as `cat` or `sort`, never counts, even if you give it as the script or it starts a helper.
 
-The rule is a guess: a script that reads the list itself and also loops over a pipe may still be called clear. And only the names in src/command.stet are plain, so any other command counts as a loop if you give it as the script, or it reads the list and starts a helper.
+The rule is a guess: a script that reads the list itself and also loops over a copy may still be called clear. And only the names in src/command.stet are plain, so any other command counts as a loop if you give it as the script, or it reads the list and starts a helper.
 
-An opening of the list was *handed on* if one program took bytes from it, and another program then took bytes too, or tried to read. A try that takes nothing doesn't count if the first program started the one that tried, directly or not. One run of a script and its subshells are one program, and two runs of a command are two. Bytes that were given back weren't taken.
+An opening of the list, or a followed pipe, was *handed on* if one program took bytes from it, and another program then took bytes too, or tried to read. A try that takes nothing doesn't count if the first program started the one that tried, directly or not. One run of a script and its subshells are one program, and two runs of a command are two. Bytes that were given back weren't taken.
 
 If any opening was handed on, a run that would have been clear, or had no loop, begins "Can't tell: the list was handed from one program to another", and exits with 3. Nobody is named, and no line is called lost. That's what you get when `grep -q` swallows the list and `set -e` then ends the loop, or when prepare.sh eats a line in `sh prepare.sh; sh loop.sh`. The rule has limits:
 
@@ -59,9 +83,13 @@ If any opening was handed on, a run that would have been clear, or had no loop, 
 - A wrapper that reads the list after its loop script has that script named as the thief.
 
 ## How it works
-It stops each of the script's processes at every system call, with ptrace. The kernel's `kcmp` says which descriptors share a position. Around each read, the jump in that position is compared with the growth of the reader's counter in /proc, and if they differ, the bytes are uncertain. A reader is a thief if a program that started it came back for more input afterward, by itself or through a subshell. src/linux.c makes the system calls that Stet lacks, and is trusted.
+It stops each of the script's processes at every system call, with ptrace. The kernel's `kcmp` says which descriptors share a position. Around each read, the jump in that position is compared with the growth of the reader's counter in /proc, and if they differ, the bytes are uncertain. A reader is a thief if a program that started it came back for more input afterward, by itself or through a subshell.
 
-Tracing costs about as much as strace does. A loop that read 20,000 short lines in dash took 3 s. Reporting ten million lost lines took under 2 s and 1.1 GB.
+A pipe has no position, so its bytes are counted from the results of the calls on it, and their text is copied from the callers' memory. Whenever no call is under way, that count is compared with what the pipe holds, and what's missing is uncertain. The script's pipes aren't replaced, and the tool keeps neither end of one open.
+
+src/linux.c makes the system calls that Stet lacks, and is trusted.
+
+Tracing costs about as much as strace does. A loop that read 20,000 short lines in dash took 3 s. Reporting ten million lost lines took under 2 s and 1.1 GB, or 4 s from a pipe. A gigabyte through `tar c . | gzip` took 10 s and 17 MB.
 
 ## What's proved
 The proofs are about what's recorded: which calls were made, what was measured around them, who started whom, which run of a script each program is part of, and each program's name. Making that record is only tested. The rules' numbers are those in NOTES.md.
@@ -74,12 +102,14 @@ The proofs are about what's recorded: which calls were made, what was measured a
 - **The test copy (part of rule 5).** Every path at which the copy makes something begins with the temporary folder. So do the script's working folder and list, and the target of every link, unless that was judged to be a device. This is about how the paths are spelled. Where they really lead, judging devices, redirecting arguments and variables (rule 10), and removing the copy are only tested.
 - **Holders (rule 6).** A recorded holder is listed as only holding an opening unless it was a launcher, or something with its name has bytes there, or tried to read and may have had uncertain ones. Nobody else is listed.
 - **The table of bytes (rule 7).** Its rows add up to the list's size. Each has just one name's stolen bytes, one name's other bytes, one kind of uncertain bytes, or those that were never reached.
-- **The verdict (rules 8 and 9).** It's "thief" exactly when some opening has a theft. It's never "no thief" if a byte is uncertain, the run was cut short, two programs took bytes from one opening, or the only readers are plain commands, or commands that the script started and that started nothing. With no theft, doubt or stop, it's "handed on" exactly when some opening was and somebody tried to read. If none was handed on, it is "no thief" if the given script or a subshell read the list. A run's exit code is 0 only for "no thief", and 1 only for "thief". Telling which commands are plain, and clearing a loop because it started a command, are only tested.
+- **Pipes (rule 11, and part of 12).** A read only begins in the account of the pipe whose reading end the kernel said it's on. Each byte that a read got, or that went in and was missing at a count, has exactly one owner. None of them goes to a reader if some were missing at that count. A reader is only kept waiting if a read is under way and the pipe was just found to have bytes. A pipe is followed from the first recorded write by a program that has the list, and its account is kept exactly when it has a theft or a doubt, or was handed on. The proofs above about thieves, lines, holders and the table then apply to it. Who has the list, which reader gets which bytes, overlaps, the text, the order of pipes, and that the script's pipes behave as before are only tested.
+- **Loops on pipes.** Such a loop is never a plain command, and is on record as reading a byte at a time and finding the end. Any other program with that record counts if it took a byte.
+- **The verdict (rules 8 and 9).** A pipe whose account was kept counts as an opening here. It's "thief" exactly when some opening has a theft. It's never "no thief" if a byte is uncertain, the run was cut short, two programs took bytes from one opening, or there's no loop on a pipe and the list's only readers are plain commands, or commands that the script started and that started nothing. With no theft, doubt or stop, it's "handed on" exactly when some opening was and somebody tried to read. If none was handed on, it is "no thief" if the given script or a subshell read the list, or there's a loop on a pipe. A run's exit code is 0 only for "no thief", and 1 only for "thief". Telling which commands are plain, and clearing a loop because it started a command, are only tested.
 
 For thieves, lines, holders and the table, the proofs stop at the report's rows, in src/findings.stet. They're worked out for every opening that has a theft or a doubt. Wording and printing them is only tested.
 
 ## What's checked at run time
-The limits in package.stet keep the tool's own writes inside `$TMPDIR` and /tmp. They don't limit the script or the C. A check also stops the tool if bytes would go to a program that made no call on the list, or a program's parent is unknown.
+The limits in package.stet keep the tool's own writes inside `$TMPDIR` and /tmp. They don't limit the script or the C. A check also stops the tool if bytes would go to a program that made no call on the list, a program's parent is unknown, or a pipe is counted while a call on it is under way.
 
 ## What's only tested
-The tracing and all of the C, the programs' names, the report's wording and advice, and that the copy is complete. The accounts, the lines, the printed thieves, holders and table, and the rules for an all-clear and for handing on are compared with simple models on generated input. On generated tangles of links, writing all over the copy changes no real file. An environment of odd names and values is compared byte for byte with what the script gets. Each plain command's name is tested. The scripts in test/ run real loops in sh and bash, with threads, racing readers, private processes and signals, and launch scripts in 15 ways. It has only been run on x86-64.
+The tracing and all of the C, the programs' names, the report's wording and advice, and that the copy is complete. The accounts, the lines, the printed thieves, holders and table, the rules for an all-clear and for handing on, who has the list, and a pipe's readers and text are compared with simple models on generated input. On generated tangles of links, writing all over the copy changes no real file. An environment of odd names and values is compared byte for byte with what the script gets. Each plain command's name is tested. The scripts in test/ run real loops in sh and bash, with threads, racing readers, private processes and signals, and launch scripts in 15 ways. They feed and rob pipes by each kind of call, and measure the memory for long ones. A 32-bit reader of a pipe was only tried by hand. It has only been run on x86-64.
