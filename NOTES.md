@@ -1,7 +1,7 @@
 # Notes
 
 ## Open questions about the spec
-- Has a program read a pipe to its end if its only try found the end at once? For now it counts as a loop only if another part of its run read that pipe a byte at a time, as in `while line=$(next)`. Its row then shows its own bytes, which may be 0.
+- When are two lost lines the same line, for `--lost`? For now, when they'd be printed as the same bytes. So a line that's in the list twice is printed once, even if one loop lost both. And an invoice is printed twice if one loop lost it from the list and another from a pipe that changed it, as `cut` or `tr -d '\r'` does.
 
 ## Rules that must always hold
 1. Processes that opened the list separately are never treated as sharing a position.
@@ -14,9 +14,11 @@
 8. There's no all-clear when only plain commands, such as `cat` or `sort`, read the list.
 9. There's no all-clear when two programs took bytes from one opening.
 10. A script that reaches its folder through an inherited variable that names it changes none of my real files.
-11. Every byte that's read from a followed pipe is assigned to one reader or marked uncertain, and two pipes are never treated as one.
+11. Every byte that's read from a followed pipe is assigned to one reader or marked uncertain, and two pipes are never treated as one. Only bytes that both enter and leave it unseen may stay uncounted.
 12. Following a pipe never changes what goes through it, or keeps the script from ending.
 13. Following pipes never changes who is named for an opening of the list, or its lost lines.
+14. `--lost` changes neither the report's words nor the exit code.
+15. With `--lost`, standard output has the lines that the report calls probably lost, in its order, and nothing else. No line is there twice.
 
 Rules 3, 4, 6, 7 and 9 hold for a followed pipe as for an opening. Its size is what was read from it.
 
@@ -51,7 +53,10 @@ Rules 3, 4, 6, 7 and 9 hold for a followed pipe as for an opening. Its size is w
 - If a pipe becomes followed, those who have already read from it have the list from then on, and so do the subshells that they've made since.
 - A pipe is followed from the start of the write, even if its readers have gone. A pipe that the script got from outside, such as its own output, is never followed, and nor is one that only a private or 32-bit process writes the list to.
 - A pipe or a loop was first read when a read first came back with bytes or the end, and not when it began to wait.
+- A program whose only try at a pipe finds the end counts as a loop only if another part of its run read that pipe a byte at a time, as in `while line=$(next)`. Its row then shows its own bytes, which may be 0.
 - As with an opening, a command that was started before anybody tried to read a pipe isn't listed as holding it.
 - Reads of a pipe take turns while it has bytes. Nobody waits at an empty one, and reads that then overlap are uncertain if more than one of them gets bytes.
-- If bytes leave a pipe unseen, they're uncertain, and so is all that was read since the pipe was last counted. It can't be counted during a write, so with a long list that may take in the loop's own lines. Bytes that both go in and come out unseen aren't counted.
+- If bytes leave a pipe unseen, they're uncertain, and so is all that was read since the pipe was last counted. It can't be counted during a write, so with a long list that may take in the loop's own lines.
 - A byte of a pipe whose text couldn't be seen is shown as `?`, and lines may then be miscounted. That takes a reader that's private or splices, and a writer that's private, overlaps another, or splices from anything but the list or a pipe's known text. Text that was dropped to save memory is shown that way too, which can only be the start of a line of over a megabyte.
+- `--lost` prints a line that one loop lost even if another loop got it, or if part of it is in doubt too. A blank line counts like any other.
+- If only the start of a pipe's last line was ever read, that's all that `--lost` prints of it.

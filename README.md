@@ -62,6 +62,8 @@ A program *has the list* once it has read from the list or from a followed pipe.
 
 **Named pipes and files made from the list aren't followed.** That includes a here-string that the shell keeps in a file, as bash does with a long one, and with all of them before version 5.1. If the loop reads a file that the script makes, name that file as the list. It has to be there first, even if it's empty.
 
+**Bytes that both enter and leave a pipe unseen may not be counted,** as when a private or 32-bit process writes them and another reads them. They're then in no total, and their lines are neither called lost nor in doubt.
+
 A pipe's text is kept in memory up to 8 MB. Beyond that it's dropped if its only reader is also the only one to hold it, as in `tar c . | gzip`. Otherwise it goes to a nameless file on the copy's disk until the pipe is closed, or stays in memory if the disk won't take it. That's so for any of the script's pipes, since each may come to be followed.
 
 ## Names
