@@ -1,7 +1,7 @@
 // Turns spans of bytes into the lines that they fall in.
 import ./ledger { Span }
 
-// `text` has no line ending. `is_whole` says whether the spans cover all of the line.
+// `text` is all of the line but its newline. `is_whole` says whether the spans cover the line.
 pub data Line { number: Int, text: List<u8>, is_whole: Bool }
 
 // A last line needn't end with a newline.
@@ -26,11 +26,7 @@ pub spec fn starts_at(line: Line, contents: [u8], start: Int) -> Bool {
   0 <= start < contents.size
     and (start == 0 or contents[start - 1] == '\n')
     and line.number == number_at(contents, start)
-    and contents[start..].cut('\n').0 == line.text + ending_of(contents[start..].cut('\n').0)
-}
-
-spec fn ending_of(text: [u8]) -> [u8] {
-  if text.last() == '\r' { ['\r'] } else { [] }
+    and contents[start..].cut('\n').0 == line.text
 }
 
 // Returns each line that has a byte in one of the spans.
@@ -75,7 +71,7 @@ pub fn touched_by(contents: [u8], spans: [Span]) -> List<Line> {
     covered = bytes_covered(spans, start, end)
     if covered > 0 {
       is_whole = covered == end - start
-      found.push(Line { number, text: text.strip_suffix("\r") else text, is_whole })
+      found.push(Line { number, text, is_whole })
     }
 
     start = end

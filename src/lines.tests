@@ -13,9 +13,9 @@ test "a span that ends inside a line takes only part of it" {
     == [line(2, "two", is_whole: true), line(3, "three", is_whole: false)]
 }
 
-test "a line may end with CR LF, or with nothing" {
+test "a line keeps the CR of a CR LF, and needn't have a newline" {
   expect touched_by("a\r\nb", [span(0, 4)])
-    == [line(1, "a", is_whole: true), line(2, "b", is_whole: true)]
+    == [line(1, "a\r", is_whole: true), line(2, "b", is_whole: true)]
 }
 
 test "agrees with a count that goes byte by byte" (cells: List<(Bool, Bool)>) {

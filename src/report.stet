@@ -75,7 +75,8 @@ fn list_lines(title: Str, take found: List<Line>, contents: [u8], feeder: Text?)
   var rows = List<Text>()
   for line in take found {
     remark = if line.is_whole { "" } else { "  (part of it)" }
-    rows.push("{aligned(line.number, widest)}  {line.text.utf8_lossy().replace("\t", " ")}{remark}")
+    text = line.text.strip_suffix("\r") else line.text
+    rows.push("{aligned(line.number, widest)}  {text.utf8_lossy().replace("\t", " ")}{remark}")
   }
 
   [paragraph(heading, rows)]

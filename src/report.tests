@@ -115,6 +115,11 @@ test "a line or a name can't control the terminal" {
   expect text.contains("Likely thief: c�at") and text.contains("1  ��[2J x\n")
 }
 
+test "a line is shown without the CR that ends it" {
+  text = described("a\r\nb\r\r\nc\r", ["cat"], [(1, 9), (0, 9)])
+  expect text.contains("  1  a\n  2  b�\n  3  c\n")
+}
+
 type Reader = Int where -1 <= it <= 3
 type Length = Int where 0 <= it <= 3
 
