@@ -4,6 +4,8 @@ import file_details
 import io
 import printf
 import sockets { Signals }
+import unix { Stderr }
+import ./resend
 import ./summary
 import ./test_copy
 import ./tracer { Job, Trace }
@@ -13,6 +15,7 @@ import ./watch { ListPaths }
 data Options {
   timeout: Duration?,  // stop the script after this long, such as 30s
   stdin: Bool,         // give the script LIST as its standard input, as in `script < list`
+  lost: Bool,          // print only the lost lines, and send the report to standard error
   list: cli.File,      // the file that the script loops over
   command: cli.Rest,   // the script, and its arguments
 }
@@ -81,8 +84,26 @@ fn run(options: Options) -> u8 {
     return 2
   }
 
-  Console.print(summary.write(trace))
+  if options.lost {
+    // The lines are still wanted if nobody is reading the report.
+    _ = Stderr.write(summary.write(trace) + "\n")
+    print_lines(resend.lost_lines(trace.accounts, trace.family)) catch e {
+      warn("not all of the lost lines were written: {e}")
+    }
+  } else {
+    Console.print(summary.write(trace))
+  }
+
   summary.verdict(trace).exit_code
+}
+
+fn print_lines(texts: [List<u8>]) fails io.Error {
+  io.with_stdout(
+    add => for text in texts {
+      add(text)
+      add("\n")
+    }
+  )
 }
 
 fn main() -> u8 {
