@@ -34,11 +34,24 @@ The script's own output goes to standard error, and the report to standard outpu
 
     The script exited with 0.
 
-The form is `who-ate-the-input [--stdin] [--timeout 30s] LIST SCRIPT [ARGUMENT...]`, run from a folder that has the list in it or below it. Use `--stdin` if you run the script as `script < list`. At the timeout or Ctrl-C, it stops the script and reports what it has seen. It exits with 0 if there's no thief, 1 if there is, 2 if it couldn't run, and 3 if it can't tell.
+The form is `who-ate-the-input [--stdin] [--timeout 30s] [--lost] LIST SCRIPT [ARGUMENT...]`, run from a folder that has the list in it or below it. Use `--stdin` if you run the script as `script < list`. At the timeout or Ctrl-C, it stops the script and reports what it has seen. It exits with 0 if there's no thief, 1 if there is, 2 if it couldn't run, and 3 if it can't tell.
 
 **The script really runs.** The test copy is the whole working folder, and isn't a sandbox, so mail is sent, servers are called, and an absolute path in the script leads to the real file. What a link in the folder leads to is copied whole, however large it is, so a link to a network share copies all of it.
 
 An argument that's the full path of something in the folder is pointed at the copy. So is each part between the colons of every inherited variable, such as PATH, HOME or SHOP_DIR, and PWD is set to the copy. All else in the environment reaches the script byte for byte. A variable that names a folder above yours is left alone, so `cd ~/shop` still reaches the real folder when HOME is above it.
+
+## Sending the lost lines again
+With `--lost`, the report goes to standard error, after the script's own output. Standard output has the lines that the report calls probably lost, and nothing else. The report's words and the exit code stay the same.
+
+    $ ../out/who-ate-the-input --lost invoices.txt ./monthly.sh > todo.txt
+    $ cat todo.txt
+    INV-102 Birch Cycles
+    INV-103 Corner Books
+    INV-104 Delta Flowers
+
+Each line is printed whole and byte for byte, even if only a part was taken, with a newline added if it had none. A pipe's line is printed as it came out of the pipe. They come in the report's order, and a line with the same bytes as an earlier one is left out. A line that's only in doubt isn't printed, and with no thief, nothing is.
+
+Read the report before you send them. It says if more lines are in doubt, or the run was cut short. Where it shows `?` for bytes of a pipe that couldn't be seen or weren't kept, so does `--lost` (NOTES.md says when). If the lines can't all be written, as on a full disk, a warning says so.
 
 ## Loops that are fed by a pipe
 The list is followed through pipes, as in `done < <(sort list)`, `done <<< "$(<list)"`, or example/piped.sh:
@@ -91,7 +104,7 @@ A pipe has no position, so its bytes are counted from the results of the calls o
 
 src/linux.c makes the system calls that Stet lacks, and is trusted.
 
-Tracing costs about as much as strace does. A loop that read 20,000 short lines in dash took 3 s. Reporting ten million lost lines took under 2 s and 1.1 GB, or 4 s from a pipe. A gigabyte through `tar c . | gzip` took 10 s and 17 MB.
+Tracing costs about as much as strace does. A loop that read 20,000 short lines in dash took 3 s. Reporting ten million lost lines took under 2 s and 1.1 GB, or 4 s from a pipe. With `--lost`, the former took 3 s and 1.2 GB. A gigabyte through `tar c . | gzip` took 10 s and 17 MB.
 
 ## What's proved
 The proofs are about what's recorded: which calls were made, what was measured around them, who started whom, which run of a script each program is part of, and each program's name. Making that record is only tested. The rules' numbers are those in NOTES.md.
@@ -114,4 +127,4 @@ For thieves, lines, holders and the table, the proofs stop at the report's rows,
 The limits in package.stet keep the tool's own writes inside `$TMPDIR` and /tmp. They don't limit the script or the C. A check also stops the tool if bytes would go to a program that made no call on the list, a program's parent is unknown, or a pipe is counted while a call on it is under way.
 
 ## What's only tested
-The tracing and all of the C, the programs' names, the report's wording and advice, and that the copy is complete. The accounts, the lines, the printed thieves, holders and table, the rules for an all-clear and for handing on, who has the list, and a pipe's readers and text are compared with simple models on generated input. On generated tangles of links, writing all over the copy changes no real file. An environment of odd names and values is compared byte for byte with what the script gets. Each plain command's name is tested. The scripts in test/ run real loops in sh and bash, with threads, racing readers, private processes and signals, and launch scripts in 15 ways. They feed and rob pipes by each kind of call, and measure the memory for long ones. A 32-bit reader of a pipe was only tried by hand. It has only been run on x86-64.
+The tracing and all of the C, the programs' names, the report's wording and advice, and that the copy is complete. The accounts, the lines, the lines for `--lost`, the printed thieves, holders and table, the rules for an all-clear and for handing on, who has the list, and a pipe's readers and text are compared with simple models on generated input. On generated tangles of links, writing all over the copy changes no real file. An environment of odd names and values is compared byte for byte with what the script gets. Each plain command's name is tested. The scripts in test/ run real loops in sh and bash, with threads, racing readers, private processes and signals, and launch scripts in 15 ways. They feed and rob pipes by each kind of call, and measure the memory for long ones. A 32-bit reader of a pipe was only tried by hand. It has only been run on x86-64.

@@ -10,6 +10,9 @@ sed -n '/^    Something ate/,/^    The script exited/s/^\(    \)\{0,1\}//p' "$pr
   diff - "$out"
 [ ! -e sent ] || fail "the script wrote to the real folder"
 
+check "the example's lost lines" 1 --lost invoices.txt ./monthly.sh
+sed -n '/^    $ cat todo.txt/,/^$/s/^    INV/INV/p' "$project/README.md" | prints
+
 sed -i 's|^  ./send.sh.*|& </dev/null|' monthly.sh
 check "the mended example" 0 invoices.txt ./monthly.sh
 logs 'sent INV-104'

@@ -8,6 +8,10 @@ check "a million lines" 1 million sh -c 'while read -r line; do cat > /dev/null;
 says 'Lines probably lost (999999 of 1000000)'
 says '1000000  1000000'
 
+check "a million lines to send again" 1 --lost million sh -c \
+  'for turn in 1 2; do while read -r line; do cat > /dev/null; done < million; done'
+tail -n +2 million | cmp -s - "$out" || fail "expected other lines"
+
 seq 2000 > long
 check "a thousand thieves" 1 long bash -c 'while read -r line; do head -n 1; done < long'
 says 'Lines probably lost (1000 of 2000)'

@@ -12,6 +12,9 @@ says 'Lines probably lost (999999 of 1000000 in the pipe from cat):'
 sed -n 's/^ *[0-9]*  INV/INV/p' "$out" > ../lost
 tail -n +2 million | cmp -s - ../lost || fail "expected other lines"
 
+check "a million lines to send again" 1 --lost million sh -c "cat million | $robbed"
+tail -n +2 million | cmp -s - "$out" || fail "expected other lines"
+
 check "a million lines, taken before the loop begins" 1 million sh -c \
   'sort million | { cat > /dev/null; read -r line; }'
 says 'Lines probably lost (1000000 of 1000000 in the pipe from sort):'
