@@ -114,6 +114,7 @@ The proofs are about what's recorded: which calls were made, what was measured a
 - **Whose jump it was.** A jump only goes to the program whose call has just ended. It does so exactly when no other call was marked as overlapping, and the jump matches a read's counter, a splice's result or a seek's new position. A relative seek's jump also has to go its way, and no farther than it asked. Asking for the position never counts. Reading the counters, and the call's distance and result, is only tested.
 - **Thieves (rule 3).** Bytes are stolen if a reader took them, and its victim then came back for more. A victim is a program above the reader, or a part of another run that started the reader, such as a subshell of the script. Every such theft is found, once, with such a victim. The report's thieves are just the takers of those bytes. Recording that a process holds the list changes nobody's bytes.
 - **Lost lines (rule 4).** The lost lines are just those with a stolen byte, and the lines in doubt are just those with an uncertain one.
+- **Lines to send again (part of rule 15).** The lines that are gathered for `--lost` are just those with a stolen byte, each whole and with its recorded bytes. No two are the same, and there are none without a theft. Unless writing fails, the function that prints them adds a newline to each and nothing else. Their order, that the report goes to standard error unchanged, and that the exit code is the same (rule 14) are only tested.
 - **The test copy (part of rule 5).** Every path at which the copy makes something begins with the temporary folder. So do the script's working folder and list, and the target of every link, unless that was judged to be a device. This is about how the paths are spelled. Where they really lead, judging devices, redirecting arguments and variables (rule 10), and removing the copy are only tested.
 - **Holders (rule 6).** A recorded holder is listed as only holding an opening unless it was a launcher, or something with its name has bytes there, or tried to read and may have had uncertain ones. Nobody else is listed.
 - **The table of bytes (rule 7).** Its rows add up to the list's size. Each has just one name's stolen bytes, one name's other bytes, one kind of uncertain bytes, or those that were never reached.

@@ -51,6 +51,10 @@ pub fn of(account: Account, family: Family) -> Findings {
     }
   }
 
+  claim every line in result.lost {
+    any start in 0..account.contents.size { lines.starts_at(line, account.contents, start) }
+  }
+
   // A line is in doubt just if some of it is uncertain.
   claim every line in result.in_doubt {
     any byte in 0..account.contents.size {
@@ -100,7 +104,7 @@ spec fn is_taken_by(span: Span, name: Str, family: Family) -> Bool {
   span.owner is :reader(reader) and family.is_called(reader, name)
 }
 
-spec fn was_stolen(byte: Int, opening: Opening, family: Family) -> Bool {
+pub spec fn was_stolen(byte: Int, opening: Opening, family: Family) -> Bool {
   any span in opening.ledger.spans { span.covers(byte) and opening.is_stolen(span, family) }
 }
 

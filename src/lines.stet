@@ -23,10 +23,21 @@ pub spec fn is_covered(spans: [Span], byte: Int) -> Bool {
 
 // Whether `line` has the number and the text of the one that starts at `start`.
 pub spec fn starts_at(line: Line, contents: [u8], start: Int) -> Bool {
+  is_line_at(line.text, contents, start) and line.number == number_at(contents, start)
+}
+
+// Whether a line starts at `start`, and `text` is all of it but its newline.
+pub spec fn is_line_at(text: [u8], contents: [u8], start: Int) -> Bool {
   0 <= start < contents.size
     and (start == 0 or contents[start - 1] == '\n')
-    and line.number == number_at(contents, start)
-    and contents[start..].cut('\n').0 == line.text
+    and contents[start..].cut('\n').0 == text
+}
+
+// Whether `text` is the line that has this byte.
+pub spec fn is_line_of(text: [u8], contents: [u8], byte: Int) -> Bool {
+  any start in 0..contents.size {
+    is_line_at(text, contents, start) and number_at(contents, start) == number_at(contents, byte)
+  }
 }
 
 // Returns each line that has a byte in one of the spans.

@@ -98,6 +98,8 @@ fn run(options: Options) -> u8 {
 }
 
 fn print_lines(texts: [List<u8>]) fails io.Error {
+  claim if succeeds { io.printed() == texts.flat_map(text => text + ['\n']) }
+
   io.with_stdout(
     add => for text in texts {
       add(text)
