@@ -104,7 +104,7 @@ A pipe has no position, so its bytes are counted from the results of the calls o
 
 src/linux.c makes the system calls that Stet lacks, and is trusted.
 
-Tracing costs about as much as strace does. A loop that read 20,000 short lines in dash took 3 s. Reporting ten million lost lines took under 2 s and 1.1 GB, or 4 s from a pipe. With `--lost`, the former took 3 s and 1.2 GB. A gigabyte through `tar c . | gzip` took 10 s and 17 MB.
+Tracing costs about as much as strace does. A loop that read 20,000 short lines in dash took 3 s. Reporting ten million lost lines took under 2 s and 1.1 GB, or 4 s from a pipe. With `--lost`, ten million from the list took 4 s and 1.2 GB. A gigabyte through `tar c . | gzip` took 10 s and 17 MB.
 
 ## What's proved
 The proofs are about what's recorded: which calls were made, what was measured around them, who started whom, which run of a script each program is part of, and each program's name. Making that record is only tested. The rules' numbers are those in NOTES.md.
