@@ -107,22 +107,31 @@ src/linux.c makes the system calls that Stet lacks, and is trusted.
 Tracing costs about as much as strace does. A loop that read 20,000 short lines in dash took 3 s. Reporting ten million lost lines took under 2 s and 1.1 GB, or 4 s from a pipe. With `--lost`, ten million from the list took 4 s and 1.2 GB. A gigabyte through `tar c . | gzip` took 10 s and 17 MB.
 
 ## What's proved
-The proofs are about what's recorded: which calls were made, what was measured around them, who started whom, which run of a script each program is part of, and each program's name. Making that record is only tested. The rules' numbers are those in NOTES.md.
+The proofs are about the tool's record of a run: the calls that were made, what was measured around them, the text of the list and of each pipe, and the programs, with their names, runs and parents. An *account* is the part of that record for one opening of the list, or one pipe. The rules' numbers are those in NOTES.md. Three gaps apply to all of them:
+
+- Making the record is only tested, and so is that every finished account reaches the report. So "no thief" means that no theft was recorded, and isn't a proof that the script loses nothing.
+- A line, and the list's size, mean those of the recorded text. That can differ from what was really read, as when the script rewrites the list in place, or a pipe's text couldn't be seen.
+- For thieves, lines, holders and the table, the proofs stop at the report's rows, which are worked out for every account that has a theft or a doubt. Wording and printing them is only tested.
+
+Within those limits, these are proved:
 
 - **Separate openings (rule 1).** A call is only passed to a position's account if the kernel said that it shares that position. It's left out of the open accounts, or given a new one, only if the kernel said no for each of them. Recognizing the list's file, and closing an account when nobody holds it, are only tested.
 - **Every byte (rule 2).** Each byte that was passed has exactly one owner: a reader, or "uncertain". A byte keeps its owner unless the position moves back over it, and then it's uncertain, or is given back by the reader that took it. An account ends no earlier than its last measured position, or the end of the list.
 - **Whose jump it was.** A jump only goes to the program whose call has just ended. It does so exactly when no other call was marked as overlapping, and the jump matches a read's counter, a splice's result or a seek's new position. A relative seek's jump also has to go its way, and no farther than it asked. Asking for the position never counts. Reading the counters, and the call's distance and result, is only tested.
-- **Thieves (rule 3).** Bytes are stolen if a reader took them, and its victim then came back for more. A victim is a program above the reader, or a part of another run that started the reader, such as a subshell of the script. Every such theft is found, once, with such a victim. The report's thieves are just the takers of those bytes. Recording that a process holds the list changes nobody's bytes.
+- **Thieves (rule 3).** A stretch of bytes is stolen if one reader took it, and a victim tried to read after it began. A victim is a program that started the reader, directly or not, or a subshell of such a program, unless that subshell and the reader are parts of one run of a script. Every such theft is found once, with such a victim, even if the script meant to read that way. The report's thieves are just the takers of those bytes. Recording that a process holds the list changes nobody's bytes.
 - **Lost lines (rule 4).** The lost lines are just those with a stolen byte, and the lines in doubt are just those with an uncertain one.
-- **Lines to send again (part of rule 15).** The lines that are gathered for `--lost` are just those with a stolen byte, each whole and with its recorded bytes. No two are the same, and there are none without a theft. Unless writing fails, the function that prints them adds a newline to each and nothing else. Their order, that the report goes to standard error unchanged, and that the exit code is the same (rule 14) are only tested.
-- **The test copy (part of rule 5).** Every path at which the copy makes something begins with the temporary folder. So do the script's working folder and list, and the target of every link, unless that was judged to be a device. This is about how the paths are spelled. Where they really lead, judging devices, redirecting arguments and variables (rule 10), and removing the copy are only tested.
-- **Holders (rule 6).** A recorded holder is listed as only holding an opening unless it was a launcher, or something with its name has bytes there, or tried to read and may have had uncertain ones. Nobody else is listed.
+- **Lines to send again (part of rule 15).** The lines that are gathered for `--lost` are just those with a stolen byte, each whole as it was recorded. No two have the same bytes, and there are none without a theft. Unless writing fails, the function that prints lines adds only a newline to each. It's only tested that standard output gets those lines, in the report's order, and nothing else, and that the report and the exit code stay the same (rule 14).
+- **The test copy (part of rule 5).** Every path at which the copy makes something begins with the temporary folder. So do the script's working folder and list, and the target of every link, unless that was judged to be a device. This is about how the paths are spelled, and doesn't prove that the script leaves your real files alone, or acts in the copy as it would in your folder. Where the paths really lead, judging devices, redirecting arguments and variables (rule 10), and removing the copy are only tested.
+- **Holders (rule 6).** A program is listed as only holding an opening exactly when it held it, wasn't just launching a script, and nothing with its name took bytes there. If some bytes are uncertain, anything that tried to read counts as having taken some.
 - **The table of bytes (rule 7).** Its rows add up to the list's size. Each has just one name's stolen bytes, one name's other bytes, one kind of uncertain bytes, or those that were never reached.
 - **Pipes (rule 11, and part of 12).** A read only begins in the account of the pipe whose reading end the kernel said it's on. Each byte that a read got, or that went in and was missing at a count, has exactly one owner. None of them goes to a reader if some were missing at that count. A reader is only kept waiting if a read is under way and the pipe was just found to have bytes. A pipe is followed from the first recorded write by a program that has the list, and its account is kept exactly when it has a theft or a doubt, or was handed on. The proofs above about thieves, lines, holders and the table then apply to it. Who has the list, which reader gets which bytes, overlaps, the text, the order of pipes, and that the script's pipes behave as before are only tested.
-- **Loops on pipes.** Such a loop is never a plain command, and is on record as reading a byte at a time and finding the end. Any other program with that record counts if it took a byte.
-- **The verdict (rules 8 and 9).** A pipe whose account was kept counts as an opening here. It's "thief" exactly when some opening has a theft. It's never "no thief" if a byte is uncertain, the run was cut short, two programs took bytes from one opening, or there's no loop on a pipe and the list's only readers are plain commands, or commands that the script started and that started nothing. With no theft, doubt or stop, it's "handed on" exactly when some opening was and somebody tried to read. If none was handed on, it is "no thief" if the given script or a subshell read the list, or there's a loop on a pipe. A run's exit code is 0 only for "no thief", and 1 only for "thief". Telling which commands are plain, and clearing a loop because it started a command, are only tested.
-
-For thieves, lines, holders and the table, the proofs stop at the report's rows, in src/findings.stet. They're worked out for every opening that has a theft or a doubt. Wording and printing them is only tested.
+- **Loops on pipes.** A program only counts as a loop on a pipe if it read one byte at a time, found the end, and isn't a plain command. Every such program that got a byte does count. That only followed pipes count is only tested.
+- **The verdict (rules 8 and 9).** The points below are proved. Telling which commands are plain, and clearing a loop because it started a command, are only tested.
+  - It's "thief" exactly when some account has a theft.
+  - It's never "no thief" if a byte is uncertain, the run was cut short, or two programs took bytes from one opening or pipe.
+  - "No thief" also needs a loop on a pipe, or a reader of the list that could be a loop. A plain command can't be one, and nor can a command that the script started and that started nothing.
+  - With no theft, doubt or stop, it's "handed on" exactly when an opening or a pipe was handed on and somebody tried to read. Failing that, it's "no thief" if the given script or a subshell read the list and isn't a plain command, or there's a loop on a pipe.
+  - A run's exit code is 0 only for "no thief", and 1 only for "thief".
 
 ## What's checked at run time
 The limits in package.stet keep the tool's own writes inside `$TMPDIR` and /tmp. They don't limit the script or the C. A check also stops the tool if bytes would go to a program that made no call on the list, a program's parent is unknown, or a pipe is counted while a call on it is under way.
