@@ -73,3 +73,79 @@ README.md or NOTES.md allows each of these, or doesn't rule it out. I saw them a
 - Lines that aren't from the list: `b.pdf` and `c.pdf`, when an inner loop over `printf '%s\n' *.pdf` is robbed. A header that `head -n 1` skips on purpose is printed too.
 
 **An exit code that README.md doesn't list:** a script with `trap 'kill 0' EXIT` signals the tool too. The report said "No thief", and the exit code was 143.
+
+## 2027-01-09, again, at 6c5c4b3
+The code is the same as above, and I didn't repeat those cases. I read src/ but its tests, and looked where that review didn't: signals during the copy, the run and the printing; Ctrl-Z and prompts at a terminal; what the script inherits (arguments, ignored signals, limits and descriptors); and what the copy keeps (times, modes, odd file names, 40,000 links, a Python venv and a git worktree). I also tried odd timeouts, non-blocking outputs, a list that grows or is cut short, and a loop that opens the list 6,000 times. All was right, except as below. The folder, `list` and m.sh are set up as above.
+
+### Bugs, worst first
+**5. Ctrl-C gives a false all-clear about half the time.** m.sh is:
+
+    while read -r n c; do echo "sent $n"; sleep 5; cat >/dev/null; done < list
+
+Run `who-ate-the-input list ./m.sh` at a terminal, and press Ctrl-C once it has printed "sent INV-1".
+
+- Right: "Can't tell: the script was stopped before any theft was certain", and "The run was cut short". README.md says that it's never "no thief" if the run was cut short. Left to finish, this run names cat.
+- Seen: in 101 of 200 runs on a pseudo-terminal, the report began "No thief shared the list's file position", and didn't say that the run was cut short. It did end with "The script was killed by signal 2", and the tool ended by that signal.
+
+SIGINT to the process group did it in 87 of 150 runs, and SIGTERM in 85 of 150. `timeout -s INT` did it in none of 40. A report that names a thief can lose its "cut short" warning too, which README.md tells the user to look for before sending the lines from `--lost`.
+
+**6. The copy's folders lose their dates, which gives a false all-clear.** Set up:
+
+    for i in 1 2 3 4 5; do mkdir -p jobs/INV-$i; touch -d '40 days ago' jobs/INV-$i; done
+
+This m.sh sends a reminder for each job that's over 30 days old:
+
+    while read -r n c; do
+      if [ -n "$(find "jobs/$n" -maxdepth 0 -mtime +30)" ]; then echo "remind $n"; cat >/dev/null; fi
+    done < list
+
+- Right: `who-ate-the-input list ./m.sh` names cat and exits with 1, since the real script reminds only INV-1. It does just that if each job is a file. Neither README.md nor NOTES.md says that the copy changes a date.
+- Seen: "No thief", exit code 0, and no warning. Every folder in the copy is dated now.
+
+So `ls -t` also put the folders 2026-11, 2026-12 and 2027-01 oldest first, and a script that picks the newest month that way would get the wrong one. Modes change too: a folder's 700 became 755, and a file's 666 became 644.
+
+**7. The advice is wrong if the script saves the list again both before and in the loop.** send.pl is executable, and reads a copy of its standard input, as `ssh` does:
+
+    #!/usr/bin/perl
+    open(my $f, "<&", 0); local $/; <$f>;
+
+m.sh is:
+
+    sed -i 's/\r$//' list
+    while read -r n c; do sed -i "/^$n /d" list; ./send.pl; done < list
+
+- Right: "Fix: add </dev/null …", which does cure it. NOTES.md says that the advice is about the descriptor by which the loop's command got the list, and that the list may be saved again. That's the advice without the first line.
+- Seen: "Fix: it read descriptor 3, so give the loop a descriptor that it doesn't use." The script has no descriptor 3. The thief and the lines are right.
+
+**8. A list that's read with O_DIRECT ends the run, with no report.** On a disk that allows it, m.sh is:
+
+    dd if=list iflag=direct bs=4096 | while read -r n c; do echo "sent $n"; cat >/dev/null; done
+
+- Right: cat is named, with lines 2 to 5. The script runs by itself, and sends only INV-1.
+- Seen: "who-ate-the-input: reading the list: Invalid argument", and exit code 2.
+
+**9. A link to a descriptor isn't kept if it goes through /proc.** Run `ln -s /proc/self/fd/1 log`. m.sh is:
+
+    while read -r n c; do echo "sent $n" >> log; done < list
+
+- Right: `who-ate-the-input list ./m.sh > ../report` shows the five "sent" lines on standard error, as it does if the link is to /dev/stdout. NOTES.md says that a link to a descriptor is kept.
+- Seen: none of them, and no warning. In the copy, `log` is a plain file. If the report goes to a pipe, `log` is left out, with a warning.
+
+### More gaps that could hurt, for the owner to decide
+README.md or NOTES.md allows each of these, or doesn't rule it out. I saw them all.
+
+**Something real changes, though the script has no absolute path:**
+- The folder is a git worktree, whose .git file holds a full path. A script that ends with `git add list sent.log; git commit` put its commit on the real branch, and changed the real index, with no warning.
+- A variable has two paths with a space between them, as in `LOGS="/shop/a.log /shop/b.log"`. Only the first is pointed at the copy, and the script wrote to the real b.log.
+
+**An all-clear, with exit code 0, though the real script loses invoices:**
+- `while read …; do read -p "Send $n? " ok; …; done < list` sends only INV-1, INV-3 and INV-5. NOTES.md says that a second `read` isn't a theft, but this is a common way to lose lines, and README.md doesn't mention it.
+- The script begins `exec > >(while read -r l; do echo "[log] $l"; done)`, runs `wc -l list`, and is then robbed in a loop over a sorted copy. The logger is taken for the loop.
+- With `--stdin`, a Python script reads a header by `sys.stdin.readline()`, which swallows the whole list, and then starts a shell loop that gets nothing.
+- The loop only sends if `months/$(readlink months/current)` exists. A relative link holds a full path in the copy, so the thief never runs.
+
+**`--lost` prints an invoice that was sent:**
+- A first loop, such as a check, is robbed, and a second loop sends all five. INV-2 to INV-5 are printed.
+- The list's items end with NUL, for `read -d ''`. It's all one line, so INV-1 is printed with the rest.
+
+**Smaller ones:** a sparse file of 3 GB that used no disk used all 3 GB in the copy. And if the report can't be written, as with `> /dev/full`, the exit code is 101, which README.md doesn't list.
